@@ -1,0 +1,15 @@
+# Notes
+
+## Open questions
+- **Which ellipsoid?** SPEC.md names none. The program uses WGS 84, with the projection's origin on the equator, as UTM does. Another ellipsoid would change the axes by about one part in 10,000, and the grid position by up to hundreds of metres.
+- **What unit is the covariance in?** Square degrees, like the fix, unless `--unit` says otherwise.
+- **At what confidence?** The ellipse is the standard one, of one sigma.
+- **What about a correlation beyond 1 or -1?** Both variances may be positive, but the variance along some other direction is then negative, so it's refused. Up to 1.00001 it counts as flat, since that's what rounding a flat covariance to six digits can do.
+
+## Rules that must always hold
+1. The ellipse is my covariance as it lies on the grid, stretched and turned as the projection is at my fix.
+2. The semi-major axis is never smaller than the semi-minor axis, and neither is negative.
+3. The orientation is at least 0 and less than 180 degrees, as it's printed.
+4. A singular covariance gives a minor axis of zero, and never a NaN. If it's flat or close to flat, I'm told, and I still get an ellipse.
+5. A covariance that isn't symmetric, or that has a negative variance, is refused.
+6. What I paste reads back as exactly the values that were printed.
