@@ -1,0 +1,60 @@
+fn symmetric(lat_lat: F64, lat_lon: F64, lon_lon: F64) -> Covariance {
+  Covariance(Matrix { lat_lat, lat_lon, lon_lat: lat_lon, lon_lon }, :radians)
+}
+
+test "a covariance is two standard deviations and a correlation" {
+  expect symmetric(4.0, -3.0, 9.0)
+    == Covariance { latitude_sigma: 2.0, longitude_sigma: 3.0, correlation: -0.5 }
+}
+
+test "a degree is 3,600 arcseconds" {
+  matrix = Matrix { lat_lat: 1.0, lat_lon: 0.0, lon_lat: 0.0, lon_lon: 3600.0 * 3600.0 }
+  expect Covariance(matrix, :degrees).latitude_sigma.is_near(0.017453292519943295, 1e-17)
+  expect Covariance(matrix, :arcseconds).longitude_sigma.is_near(0.017453292519943295, 1e-17)
+}
+
+test "the smallest asymmetry is refused" {
+  matrix = Matrix { lat_lat: 1.0, lat_lon: 0.5, lon_lat: 0.5.nextafter(1.0), lon_lon: 1.0 }
+  expect Covariance(matrix, :degrees) fails :not_symmetric
+}
+
+test "a negative variance is refused, however small" {
+  expect symmetric(-1e-300, 0.0, 1.0) fails :negative_variance
+  expect symmetric(1.0, 0.0, -1e-300) fails :negative_variance
+  expect symmetric(-1.0, 0.0, -1.0) fails :negative_variance
+}
+
+test "a negative variance along a slanted direction is refused" {
+  expect symmetric(1.0, each(2.0, -2.0, 1.00002, 1e308), 1.0) fails :indefinite
+  expect symmetric(0.0, 1e-300, 1.0) fails :indefinite
+  expect symmetric(1e-300, 1e300, 1e300) fails :indefinite
+}
+
+test "a variance of zero is singular" {
+  expect symmetric(each(0.0, -0.0), 0.0, each(0.0, 1.0)).is_singular()
+  expect symmetric(1.0, 0.0, 0.0).is_singular()
+}
+
+test "a correlation just short of 1 isn't singular" {
+  expect not symmetric(1.0, 1.0 - 1e-14, 1.0).is_singular()
+}
+
+test "a flat covariance that was rounded past flat is singular" {
+  expect symmetric(1.0, -1.41422, 2.0).correlation == -1.0
+}
+
+type Exponent = Int where -140 <= it <= 140
+
+test "what's singular as it's typed is singular as floats" (
+  x: i16,
+  y: i16,
+  x_exponent: Exponent,
+  y_exponent: Exponent,
+) {
+  covariance = symmetric(
+    F64.from_decimal(Int(x) * x, 2 * x_exponent),
+    F64.from_decimal(Int(x) * y, x_exponent + y_exponent),
+    F64.from_decimal(Int(y) * y, 2 * y_exponent),
+  )
+  expect covariance.is_singular()
+}
