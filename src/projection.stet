@@ -20,8 +20,21 @@ pub data Projection {
 // A position or a step on the grid, in metres.
 pub data GridVector { east: F64, north: F64 }
 
+pub fn GridVector.length(self) -> F64 { (@east * @east + @north * @north).sqrt() }
+
+// In radians, clockwise from grid north.
+pub fn GridVector.bearing(self) -> F64 { @east.atan2(@north) }
+
 // How far a point moves on the grid for each radian of latitude, and of longitude.
 pub data Jacobian { per_latitude: GridVector, per_longitude: GridVector }
+
+// Returns the step on the grid for a small step in latitude and longitude, in radians.
+pub fn Jacobian.apply(self, latitude: F64, longitude: F64) -> GridVector {
+  GridVector {
+    east: @per_latitude.east * latitude + @per_longitude.east * longitude,
+    north: @per_latitude.north * latitude + @per_longitude.north * longitude,
+  }
+}
 
 pub data ProjectedFix { position: GridVector, jacobian: Jacobian }
 pub data TooFarFromMeridian {}

@@ -1,0 +1,107 @@
+// Carries a covariance through the projection's Jacobian, to an error ellipse on the grid.
+import ./covariance { Covariance, flat_tolerance }
+import ./projection { GridVector, Jacobian }
+
+pub type Metres = Decimal(4)
+pub type Degrees = Decimal(2)
+pub type Flatness = not_flat | nearly_flat | flat
+
+// A standard ellipse, of one sigma. Its numbers are already rounded, so the rules below hold for
+// what's printed. The orientation is the major axis's, clockwise from grid north.
+pub type Ellipse {
+  pub readonly semi_major: Metres,
+  pub readonly semi_minor: Metres,
+  pub readonly orientation: Degrees,
+  pub readonly flatness: Flatness,
+}
+  claim 0 <= @semi_minor <= @semi_major
+  claim 0 <= @orientation < 180
+
+pub data TooLarge {}
+
+pub fn propagate(covariance: Covariance, jacobian: Jacobian) -> Ellipse {
+  claim if succeeds { (result.flatness == :flat) == covariance.is_singular() }
+  claim if succeeds and covariance.is_singular() { result.semi_minor == 0 }
+
+  axes = principal_axes(covariance, jacobian)
+  semi_major = to_metres(axes.semi_major) else fail TooLarge {}
+  semi_minor = to_metres(axes.semi_minor) else fail TooLarge {}
+  proof rounding_keeps_order(axes.semi_minor, axes.semi_major)
+
+  // A circle has no major axis, and its direction would only be noise.
+  orientation: Degrees = if semi_minor == semi_major { 0 } else { to_orientation(axes.direction) }
+  flatness: Flatness = if covariance.is_singular() {
+    :flat
+  } else if axes.semi_minor < flat_tolerance.sqrt() * axes.semi_major {
+    :nearly_flat
+  } else {
+    :not_flat
+  }
+
+  Ellipse {
+    semi_major,
+    semi_minor: if flatness == :flat { 0 } else { semi_minor },
+    orientation,
+    flatness,
+  }
+}
+
+// An ellipse before it's rounded. The direction is in radians, clockwise from grid north.
+data Axes { semi_major: F64, semi_minor: F64, direction: F64 }
+
+// The covariance's Cholesky factor splits the error into two independent parts, which the Jacobian
+// takes to the grid. The ellipse is then `first * cos t + second * sin t`, which is the sum of two
+// circles that turn in opposite directions. It's longest where they line up, and shortest where
+// they oppose.
+//
+// Taking the eigenvalues of the projected covariance would square every length, and lose half the
+// digits of a thin ellipse's minor axis.
+fn principal_axes(covariance: Covariance, jacobian: Jacobian) -> Axes {
+  claim if result.semi_major.is_finite() { 0.0 <= result.semi_minor <= result.semi_major }
+
+  correlation = covariance.correlation
+  independent = ((1.0 - correlation) * (1.0 + correlation)).sqrt()
+  first = jacobian.apply(covariance.latitude_sigma, covariance.longitude_sigma * correlation)
+  second = jacobian.apply(0.0, covariance.longitude_sigma * independent)
+
+  clockwise = GridVector { east: first.east - second.north, north: first.north + second.east }
+  counterclockwise = GridVector {
+    east: first.east + second.north,
+    north: first.north - second.east,
+  }
+
+  Axes {
+    semi_major: (clockwise.length() + counterclockwise.length()) / 2.0,
+    semi_minor: (clockwise.length() - counterclockwise.length()).abs() / 2.0,
+    direction: (clockwise.bearing() + counterclockwise.bearing()) / 2.0,
+  }
+}
+
+// Returns none if the length isn't finite, or is too large to be a Metres.
+pub fn to_metres(length: F64) -> Metres? { Metres.units(try (length * 1e4).round().to_int()) }
+
+proof fn rounding_keeps_order(shorter: F64, longer: F64) {
+  claim if to_metres(longer) is not none { longer.is_finite() }
+  claim if 0.0 <= shorter <= longer
+      and to_metres(shorter) is some(a)
+      and to_metres(longer) is some(b) {
+    0 <= a <= b
+  }
+
+  prove if 0.0 <= shorter <= longer { 0.0 <= shorter * 1e4 <= longer * 1e4 }
+
+  whole_numbers_keep_order(shorter * 1e4, longer * 1e4)
+}
+
+proof fn whole_numbers_keep_order(x: F64, y: F64) {
+  claim if 0.0 <= x <= y and x.round().to_int() is some(a) and y.round().to_int() is some(b) {
+    0 <= a <= b
+  }
+}
+
+// This rounds before it wraps, so that 179.999 degrees is 0.00 and not 180.00.
+fn to_orientation(direction: F64) -> Degrees {
+  hundredths = (direction.to_degrees() * 100.0).round().to_int()
+    else panic("an ellipse with finite axes has a direction")
+  Degrees.units(hundredths.floor_mod(180_00))
+}

@@ -1,0 +1,89 @@
+import arrays
+import ./covariance { Matrix }
+
+// A radian of latitude is a metre north, and a radian of longitude is a metre east.
+const identity = Jacobian {
+  per_latitude: GridVector { east: 0.0, north: 1.0 },
+  per_longitude: GridVector { east: 1.0, north: 0.0 },
+}
+
+fn ellipse_of(lat_lat: F64, lat_lon: F64, lon_lon: F64, jacobian: Jacobian = identity) -> Ellipse {
+  matrix = Matrix { lat_lat, lat_lon, lon_lat: lat_lon, lon_lon }
+  propagate(Covariance(matrix, :radians), jacobian)
+}
+
+fn summary(lat_lat: F64, lat_lon: F64, lon_lon: F64) -> Text {
+  ellipse = ellipse_of(lat_lat, lat_lon, lon_lon)
+  "{ellipse.semi_major} {ellipse.semi_minor} {ellipse.orientation} {ellipse.flatness.name}"
+}
+
+test "the orientation is clockwise from north" {
+  expect summary(9.0, 0.0, 4.0) == "3.0000 2.0000 0.00 not_flat"
+  expect summary(5.0, 4.0, 5.0) == "3.0000 1.0000 45.00 not_flat"
+  expect summary(4.0, 0.0, 9.0) == "3.0000 2.0000 90.00 not_flat"
+  expect summary(5.0, -4.0, 5.0) == "3.0000 1.0000 135.00 not_flat"
+}
+
+test "an orientation that would round to 180 is 0" {
+  expect summary(9.0, -1e-3, 4.0) == "3.0000 2.0000 179.99 not_flat"
+  expect summary(9.0, each(-1e-4, -1e-300, -0.0), 4.0) == "3.0000 2.0000 0.00 not_flat"
+}
+
+test "a circle's orientation is 0" {
+  expect summary(1.0, each(0.0, 1e-9, -1e-9), 1.0) == "1.0000 1.0000 0.00 not_flat"
+}
+
+test "a singular covariance gives a line, or a point" {
+  expect summary(0.0, 0.0, 4.0) == "2.0000 0.0000 90.00 flat"
+  expect summary(4.0, 0.0, 0.0) == "2.0000 0.0000 0.00 flat"
+  expect summary(0.09, 0.12, 0.16) == "0.5000 0.0000 53.13 flat"
+  expect summary(9e20, -12e20, 16e20) == "50000000000.0000 0.0000 126.87 flat"
+  expect summary(0.0, 0.0, 0.0) == "0.0000 0.0000 0.00 flat"
+}
+
+test "a nearly flat covariance keeps its minor axis" {
+  expect summary(1.0, 0.0, 1.1e-5) == "1.0000 0.0033 0.00 not_flat"
+  expect summary(1.0, 0.0, 0.9e-5) == "1.0000 0.0030 0.00 nearly_flat"
+  expect summary(1.0, 0.99999, 1.0) == "1.4142 0.0032 45.00 nearly_flat"
+  expect summary(1e18, 0.0, 1.0) == "1000000000.0000 1.0000 0.00 nearly_flat"
+}
+
+test "an ellipse that's too large to write down is refused" {
+  expect summary(8.1e29, 0.0, 0.0) == "900000000000000.0000 0.0000 0.00 flat"
+  expect ellipse_of(each(1e30, F64.max_value()), 0.0, 1.0) fails TooLarge {}
+}
+
+type Small = Int where -50 <= it <= 50
+
+// The model projects the covariance as J C Jᵀ, and rebuilds that matrix from the ellipse.
+test "the ellipse describes the projected covariance" (factor: [Small; 4], stretch: [Small; 4]) {
+  [a, b, c, d] = arrays.map(factor, n => F64(n))
+  [north_lat, north_lon, east_lat, east_lon] = arrays.map(stretch, n => F64(n) / 7.0)
+  given = [[a * a + b * b, a * c + b * d], [a * c + b * d, c * c + d * d]]
+  rows = [[north_lat, north_lon], [east_lat, east_lon]]
+  ellipse = ellipse_of(given[0][0], given[0][1], given[1][1], Jacobian {
+    per_latitude: GridVector { east: east_lat, north: north_lat },
+    per_longitude: GridVector { east: east_lon, north: north_lon },
+  })
+
+  expect (ellipse.flatness == :flat) == (a * d == b * c)
+
+  major = F64(ellipse.semi_major)
+  minor = F64(ellipse.semi_minor)
+  angle = F64(ellipse.orientation).to_radians()
+  along = [major * angle.cos(), major * angle.sin()]
+  across = [-minor * angle.sin(), minor * angle.cos()]
+
+  // This allows for rounding the axes to 0.1 mm, and the orientation to 0.01 degrees.
+  tolerance = 2e-4 * major + 1e-8 + 9e-5 * (major * major - minor * minor)
+  for i in 0..2 {
+    for j in 0..2 {
+      var expected = 0.0
+      for k in 0..2 {
+        for l in 0..2 { expected += rows[i][k] * given[k][l] * rows[j][l] }
+      }
+
+      expect (along[i] * along[j] + across[i] * across[j]).is_near(expected, tolerance)
+    }
+  }
+}
