@@ -1,24 +1,41 @@
 import cli
 import io
-import ./projection { Fix, Latitude, Longitude, Projection, Scale }
+import ./covariance { Covariance, Invalid, Matrix, Unit }
+import ./ellipse { TooLarge, propagate }
+import ./projection {
+  Fix, Latitude, Longitude, Projection, Scale, TooFarFromMeridian, max_arc_degrees,
+}
+import ./report
 
-// Projects a fix onto a transverse Mercator grid.
+// Gives a fix's error ellipse on a transverse Mercator grid of WGS 84.
 data Options {
-  latitude: Latitude,           // of the fix, in degrees north
-  longitude: Longitude,         // of the fix, in degrees east
-  central_meridian: Longitude,  // in degrees east
-  scale: Scale,                 // on the central meridian, such as 0.9996
-  false_easting: F64 = 0.0,     // in metres
-  false_northing: F64 = 0.0,    // in metres
+  latitude: Latitude,                // of the fix, in degrees north
+  longitude: Longitude,              // of the fix, in degrees east
+  covariance: (F64, F64, F64, F64),  // row by row, with latitude first
+  unit: Unit = :degrees,             // the covariance is in the square of this
+  central_meridian: Longitude,       // in degrees east
+  scale: Scale,                      // on the central meridian, such as 0.9996
+  false_easting: F64 = 0.0,          // in metres
+  false_northing: F64 = 0.0,         // in metres
 }
 
-Options is cli.Cli { latitude as "LATITUDE", longitude as "LONGITUDE" }
+Options is cli.Cli {
+  latitude as "LATITUDE",
+  longitude as "LONGITUDE",
+  covariance as "--covariance LAT_LAT LAT_LON LON_LAT LON_LON",
+  unit as "--unit",
+  central_meridian as "--central-meridian DEGREES",
+  scale as "--scale FACTOR",
+  false_easting as "--false-easting METRES",
+  false_northing as "--false-northing METRES"
+}
 
-fn main() -> u8 {
-  options = cli.read<Options>("error-ellipse", reject_repeats: true) catch e {
-    return cli.report(e)
-  }
+const exit_refused: u8 = 1
+const exit_output_lost: u8 = 3
 
+fn work_out(options: Options) -> Text {
+  (lat_lat, lat_lon, lon_lat, lon_lon) = options.covariance
+  uncertainty = Covariance(Matrix { lat_lat, lat_lon, lon_lat, lon_lon }, options.unit)
   grid = Projection {
     central_meridian: options.central_meridian,
     scale: options.scale,
@@ -26,11 +43,26 @@ fn main() -> u8 {
     false_northing: options.false_northing,
   }
 
-  fix = grid.project(Fix { latitude: options.latitude, longitude: options.longitude }) catch _ {
-    return io.report(1, "error-ellipse: the fix is too far from the central meridian")
+  fix = grid.project(Fix { latitude: options.latitude, longitude: options.longitude })
+  report.text(fix.position, propagate(uncertainty, fix.jacobian))
+}
+
+fn stop(exit_code: u8, message: LogLine) -> u8 { io.report(exit_code, "error-ellipse: {message}") }
+
+fn main() -> u8 {
+  options = cli.read<Options>("error-ellipse", reject_repeats: true) catch e {
+    return cli.report(e)
   }
 
-  position = fix.position
-  Console.print("easting {position.east.to_fixed(4)} m, northing {position.north.to_fixed(4)} m")
+  text = work_out(options) catch e {
+    return stop(exit_refused, match e {
+      Invalid(reason) => reason.message
+      TooFarFromMeridian(_) =>
+        "the fix is more than {max_arc_degrees} degrees of arc from the central meridian"
+      TooLarge(_) => "the ellipse or the grid position is too large to write down"
+    })
+  }
+
+  io.write_stdout(text) catch e { return stop(exit_output_lost, "the output was lost: {e}") }
   0
 }

@@ -1,11 +1,109 @@
-// These tests run the real main on a simulated machine.
+// These tests run the real main on a simulated machine. The ellipses are from reference/exact.py.
 import server/scenarios { CommandResult, run_command }
 
 const paris = "48.8582 2.2945 --central-meridian 3 --scale 0.9996 --false-easting 500000"
 
-test "the fix is placed on the grid" with scenarios {
-  scenarios.run(main, autostart: false, () => {
-    expect run_command(paris)
-      == CommandResult { stdout: "easting 448251.7952 m, northing 5411932.6777 m\n" }
+const paris_heading = "grid position: easting 448251.7952 m, northing 5411932.6777 m\n"
+  + "error ellipse (one sigma, oriented clockwise from grid north):\n"
+
+const paris_annotation = "semi-major 0.0239 m, semi-minor 0.0202 m, orientation 43.77 deg"
+
+fn with_tool(scene: fn()) { scenarios.run(main, autostart: false, scene) }
+
+fn expect_refusal(arguments: Str, exit_code: Int, message: Str) {
+  expect run_command(arguments) == CommandResult { exit_code, stderr: "error-ellipse: {message}\n" }
+}
+
+test "the fix and its ellipse are placed on the grid" with scenarios {
+  covariance = each(
+    "4e-14 1e-14 1e-14 9e-14",
+    "5.184e-7 1.296e-7 1.296e-7 1.1664e-6 --unit arcseconds",
+    "1.21847e-17 3.04617e-18 3.04617e-18 2.74156e-17 --unit radians",
+  )
+  with_tool(() => {
+    expect run_command("{paris} --covariance {covariance}")
+      == CommandResult { stdout: "{paris_heading}{paris_annotation}\n" }
+  })
+}
+
+test "negative numbers are read as numbers, and not as options" with scenarios {
+  with_tool(() => {
+    result = run_command(
+      "-33.45 -70.66 --covariance 4e-10 -3e-10 -3e-10 9e-10 --central-meridian -69 --scale 0.9996 "
+        + "--false-easting 500000 --false-northing 10000000"
+    )
+    expect result.stdout.starts_with(
+      "grid position: easting 345713.1543 m, northing 6297592.0284 m\n"
+    )
+    expect result.stdout.ends_with(
+      "\nsemi-major 3.1235 m, semi-minor 1.7151 m, orientation 121.68 deg\n"
+    )
+  })
+}
+
+test "a flat covariance is pointed out, and still gives an ellipse" with scenarios {
+  with_tool(() => {
+    expect run_command("{paris} --covariance 1e-10 3e-10 3e-10 9e-10") == CommandResult {
+      stdout: "{paris_heading}semi-major 2.4654 m, semi-minor 0.0000 m, orientation 63.73 deg\n"
+        + "note: the covariance is flat along some direction, so the semi-minor axis is zero\n",
+    }
+  })
+}
+
+test "so is one that's close to flat" with scenarios {
+  with_tool(() => {
+    expect run_command("{paris} --covariance 1e-10 3e-10 3e-10 9.00001e-10") == CommandResult {
+      stdout: "{paris_heading}semi-major 2.4654 m, semi-minor 0.0010 m, orientation 63.73 deg\n"
+        + "note: the covariance is close to flat along some direction, so the ellipse is nearly a line\n",
+    }
+  })
+}
+
+test "what can't be a covariance is refused" with scenarios {
+  with_tool(() => {
+    expect_refusal(
+      "{paris} --covariance 4 1 2 9",
+      1,
+      "the covariance isn't symmetric: its second and third entries differ",
+    )
+    expect_refusal("{paris} --covariance -4 1 1 9", 1, "the covariance has a negative variance")
+    expect_refusal("{paris} --covariance 4 1 1 -9", 1, "the covariance has a negative variance")
+    expect_refusal(
+      "{paris} --covariance 4 7 7 9",
+      1,
+      "the covariance has a negative variance along some direction: its correlation is beyond 1 or -1",
+    )
+  })
+}
+
+test "an answer that would be wrong or infinite is refused" with scenarios {
+  too_large = "the ellipse or the grid position is too large to write down"
+  with_tool(() => {
+    expect_refusal(
+      "0 90 --covariance 1 0 0 1 --central-meridian 0 --scale 1",
+      1,
+      "the fix is more than 60 degrees of arc from the central meridian",
+    )
+    expect_refusal("{paris} --covariance 1e308 0 0 1e308", 1, too_large)
+    expect_refusal("{paris} --covariance 1 0 0 1 --false-northing 1e308", 1, too_large)
+    expect_refusal("0 0 --covariance 0 0 0 0 --central-meridian 0 --scale 1e308", 1, too_large)
+  })
+}
+
+test "a mistake in the command line is named" with scenarios {
+  (arguments, complaint) = each(
+    ("91 0 --covariance 1 0 0 1 --central-meridian 0 --scale 1", "from -90 to 90"),
+    ("0 361 --covariance 1 0 0 1 --central-meridian 0 --scale 1", "from -360 to 360"),
+    ("0 0 --covariance 1 0 0 1 --central-meridian 0 --scale 0", "--scale: has to be above 0"),
+    ("0 0 --covariance 1 0 0 1 --scale 1", "--central-meridian is needed"),
+    ("0 0 --covariance 1 0 0 1 --central-meridian 0 --scale 1 --scale 2", "given twice"),
+    ("0 0 --covariance nan 0 0 1 --central-meridian 0 --scale 1", "has to be a number"),
+    ("0 0 --covariance 1 0 0 inf --central-meridian 0 --scale 1", "has to be a number"),
+    ("0 0 --central-meridian 0 --scale 1 --covariance 1 0 1", "--covariance"),
+  )
+  with_tool(() => {
+    result = run_command(arguments)
+    expect result.exit_code == 2 and result.stdout == ""
+    expect result.stderr.contains(complaint)
   })
 }
