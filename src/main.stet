@@ -1,13 +1,14 @@
 import cli
 import io
+import user
 import ./covariance { Covariance, Invalid, Matrix, Unit }
 import ./ellipse { TooLarge, propagate }
 import ./projection {
   Fix, Latitude, Longitude, Projection, Scale, TooFarFromMeridian, max_arc_degrees,
 }
-import ./report
+import ./report { Report }
 
-// Gives a fix's error ellipse on a transverse Mercator grid of WGS 84.
+// Gives a fix's error ellipse on a transverse Mercator grid of WGS 84, and copies it.
 data Options {
   latitude: Latitude,                // of the fix, in degrees north
   longitude: Longitude,              // of the fix, in degrees east
@@ -17,6 +18,7 @@ data Options {
   scale: Scale,                      // on the central meridian, such as 0.9996
   false_easting: F64 = 0.0,          // in metres
   false_northing: F64 = 0.0,         // in metres
+  no_copy: Bool,                     // leave the clipboard alone
 }
 
 Options is cli.Cli {
@@ -32,8 +34,9 @@ Options is cli.Cli {
 
 const exit_refused: u8 = 1
 const exit_output_lost: u8 = 3
+const exit_not_copied: u8 = 4
 
-fn work_out(options: Options) -> Text {
+fn work_out(options: Options) -> Report {
   (lat_lat, lat_lon, lon_lat, lon_lon) = options.covariance
   uncertainty = Covariance(Matrix { lat_lat, lat_lon, lon_lat, lon_lon }, options.unit)
   grid = Projection {
@@ -44,17 +47,24 @@ fn work_out(options: Options) -> Text {
   }
 
   fix = grid.project(Fix { latitude: options.latitude, longitude: options.longitude })
-  report.text(fix.position, propagate(uncertainty, fix.jacobian))
+  Report(fix.position, propagate(uncertainty, fix.jacobian))
 }
 
 fn stop(exit_code: u8, message: LogLine) -> u8 { io.report(exit_code, "error-ellipse: {message}") }
+
+// Nothing is copied that hasn't been printed, letter for letter.
+claim before user.any_copy(copied) {
+  any io.write_stdout(printed) returned _ { printed.contains(copied) }
+}
+
+claim never uses programs except [user.any_copy]
 
 fn main() -> u8 {
   options = cli.read<Options>("error-ellipse", reject_repeats: true) catch e {
     return cli.report(e)
   }
 
-  text = work_out(options) catch e {
+  answer = work_out(options) catch e {
     return stop(exit_refused, match e {
       Invalid(reason) => reason.message
       TooFarFromMeridian(_) =>
@@ -63,6 +73,20 @@ fn main() -> u8 {
     })
   }
 
-  io.write_stdout(text) catch e { return stop(exit_output_lost, "the output was lost: {e}") }
+  io.write_stdout(answer.text()) catch e {
+    return stop(exit_output_lost, "the output was lost: {e}")
+  }
+
+  if options.no_copy { return 0 }
+
+  // The clipboard may still hold the last fix's ellipse, so a failure here has to be noticed.
+  if not user.any_copy(answer.annotation) {
+    return stop(
+      exit_not_copied,
+      "nothing was copied: that needs a desktop, and on Linux wl-copy, xclip or xsel (see --no-copy)",
+    )
+  }
+
+  Log.line("copied the semi-axes and orientation to the clipboard")
   0
 }

@@ -1,5 +1,9 @@
 // These tests run the real main on a simulated machine. The ellipses are from reference/exact.py.
+import exec { Script }
 import server/scenarios { CommandResult, run_command }
+import ./ellipse { Degrees, Metres }
+
+with scenarios
 
 const paris = "48.8582 2.2945 --central-meridian 3 --scale 0.9996 --false-easting 500000"
 
@@ -8,13 +12,23 @@ const paris_heading = "grid position: easting 448251.7952 m, northing 5411932.67
 
 const paris_annotation = "semi-major 0.0239 m, semi-minor 0.0202 m, orientation 43.77 deg"
 
-fn with_tool(scene: fn()) { scenarios.run(main, autostart: false, scene) }
+const copied = "copied the semi-axes and orientation to the clipboard\n"
+
+// Runs a scene on a desktop whose clipboard program exits with `clipboard_code`.
+fn with_tool(clipboard_code: Int = 0, scene: fn()) {
+  scenarios.run(main, autostart: false, settings: ["DISPLAY=:0"], () => {
+    Exec.only_scripts = true
+    Exec.register("xclip", Script { code: clipboard_code, steps: [:read_to_end] })
+    scene()
+  })
+}
 
 fn expect_refusal(arguments: Str, exit_code: Int, message: Str) {
   expect run_command(arguments) == CommandResult { exit_code, stderr: "error-ellipse: {message}\n" }
+  expect Exec.calls.is_empty()
 }
 
-test "the fix and its ellipse are placed on the grid" with scenarios {
+test "the fix and its ellipse are placed on the grid" {
   covariance = each(
     "4e-14 1e-14 1e-14 9e-14",
     "5.184e-7 1.296e-7 1.296e-7 1.1664e-6 --unit arcseconds",
@@ -22,11 +36,11 @@ test "the fix and its ellipse are placed on the grid" with scenarios {
   )
   with_tool(() => {
     expect run_command("{paris} --covariance {covariance}")
-      == CommandResult { stdout: "{paris_heading}{paris_annotation}\n" }
+      == CommandResult { stdout: "{paris_heading}{paris_annotation}\n", stderr: copied }
   })
 }
 
-test "negative numbers are read as numbers, and not as options" with scenarios {
+test "negative numbers are read as numbers, and not as options" {
   with_tool(() => {
     result = run_command(
       "-33.45 -70.66 --covariance 4e-10 -3e-10 -3e-10 9e-10 --central-meridian -69 --scale 0.9996 "
@@ -41,25 +55,27 @@ test "negative numbers are read as numbers, and not as options" with scenarios {
   })
 }
 
-test "a flat covariance is pointed out, and still gives an ellipse" with scenarios {
+test "a flat covariance is pointed out, and still gives an ellipse" {
   with_tool(() => {
     expect run_command("{paris} --covariance 1e-10 3e-10 3e-10 9e-10") == CommandResult {
       stdout: "{paris_heading}semi-major 2.4654 m, semi-minor 0.0000 m, orientation 63.73 deg\n"
         + "note: the covariance is flat along some direction, so the semi-minor axis is zero\n",
+      stderr: copied,
     }
   })
 }
 
-test "so is one that's close to flat" with scenarios {
+test "so is one that's close to flat" {
   with_tool(() => {
     expect run_command("{paris} --covariance 1e-10 3e-10 3e-10 9.00001e-10") == CommandResult {
       stdout: "{paris_heading}semi-major 2.4654 m, semi-minor 0.0010 m, orientation 63.73 deg\n"
         + "note: the covariance is close to flat along some direction, so the ellipse is nearly a line\n",
+      stderr: copied,
     }
   })
 }
 
-test "what can't be a covariance is refused" with scenarios {
+test "what can't be a covariance is refused" {
   with_tool(() => {
     expect_refusal(
       "{paris} --covariance 4 1 2 9",
@@ -76,7 +92,7 @@ test "what can't be a covariance is refused" with scenarios {
   })
 }
 
-test "an answer that would be wrong or infinite is refused" with scenarios {
+test "an answer that would be wrong or infinite is refused" {
   too_large = "the ellipse or the grid position is too large to write down"
   with_tool(() => {
     expect_refusal(
@@ -90,7 +106,7 @@ test "an answer that would be wrong or infinite is refused" with scenarios {
   })
 }
 
-test "a mistake in the command line is named" with scenarios {
+test "a mistake in the command line is named" {
   (arguments, complaint) = each(
     ("91 0 --covariance 1 0 0 1 --central-meridian 0 --scale 1", "from -90 to 90"),
     ("0 361 --covariance 1 0 0 1 --central-meridian 0 --scale 1", "from -360 to 360"),
@@ -105,5 +121,59 @@ test "a mistake in the command line is named" with scenarios {
     result = run_command(arguments)
     expect result.exit_code == 2 and result.stdout == ""
     expect result.stderr.contains(complaint)
+  })
+}
+
+test "the three numbers are copied with their units, and nothing else is" {
+  with_tool(() => {
+    expect run_command("{paris} --covariance 4e-14 1e-14 1e-14 9e-14").exit_code == 0
+    expect Exec.stdin_of(0) == paris_annotation
+  })
+}
+
+test "--no-copy leaves the clipboard alone" {
+  with_tool(() => {
+    expect run_command("{paris} --covariance 4e-14 1e-14 1e-14 9e-14 --no-copy")
+      == CommandResult { stdout: "{paris_heading}{paris_annotation}\n" }
+    expect Exec.calls.is_empty()
+  })
+}
+
+test "a copy that fails is reported, and the ellipse is still printed" {
+  with_tool(clipboard_code: 1, () => {
+    result = run_command("{paris} --covariance 4e-14 1e-14 1e-14 9e-14")
+    expect result.exit_code == 4 and result.stderr.starts_with("error-ellipse: nothing was copied")
+    expect result.stdout == "{paris_heading}{paris_annotation}\n"
+  })
+}
+
+fn read_back(line: Str) -> (Metres, Metres, Degrees)? {
+  ["semi-major", major, "m,", "semi-minor", minor, "m,", "orientation", angle, "deg"] =
+    line.split(' ').list() else return none
+  (try Metres.read(major), try Metres.read(minor), try Degrees.read(angle))
+}
+
+type AnyLatitude = Int where -900 <= it <= 900  // In tenths of a degree.
+type Exponent = Int where -30 <= it <= 4
+
+test "what's pasted reads back as the printed values" (
+  latitude: AnyLatitude,
+  longitude: i8,
+  factor: (i8, i8, i8),
+  exponent: Exponent,
+) {
+  (a, b, c) = (Int(factor.0), Int(factor.1), Int(factor.2))
+  entries = [a * a, a * b, a * b, b * b + c * c].map(entry => "{entry}e{exponent}").join(" ")
+  with_tool(() => {
+    result = run_command(
+      "{latitude}e-1 {longitude}e-1 --covariance {entries} --central-meridian 3 --scale 0.9996"
+    )
+    expect result.exit_code == 0
+    (major, minor, orientation) = read_back(Exec.stdin_of(0)) else panic("it can't be read back")
+    expect read_back(result.stdout.lines()[2]) == (major, minor, orientation)
+    expect 0 <= minor <= major and 0 <= orientation < 180
+    if a == 0 or c == 0 {
+      expect minor == 0 and result.stdout.contains("the covariance is flat")
+    }
   })
 }

@@ -2,6 +2,27 @@
 import ./ellipse { Ellipse, Flatness, TooLarge, to_metres }
 import ./projection { GridVector }
 
+// The annotation is made once, and is both printed and copied, so the two can't differ.
+pub type Report { position: Text, pub readonly annotation: Text, flatness: Flatness }
+
+pub fn Report.new(position: GridVector, ellipse: Ellipse) -> Report {
+  Report {
+    position: position_line(position),
+    annotation: annotation(ellipse),
+    flatness: ellipse.flatness,
+  }
+}
+
+pub fn Report.text(self) -> Text {
+  claim result.contains(@annotation)
+
+  heading = "grid position: {@position}\n"
+    + "error ellipse (one sigma, oriented clockwise from grid north):\n"
+  text = "{heading}{@annotation}\n{flatness_note(@flatness)}"
+  prove text.bytes[heading.size..heading.size + @annotation.size] == @annotation.bytes
+  text
+}
+
 fn position_line(position: GridVector) -> Text {
   easting = to_metres(position.east) else fail TooLarge {}
   northing = to_metres(position.north) else fail TooLarge {}
@@ -9,7 +30,7 @@ fn position_line(position: GridVector) -> Text {
 }
 
 // This is plain ASCII on one line, so that it survives any drawing program's fonts and text boxes.
-pub fn annotation(ellipse: Ellipse) -> Text {
+fn annotation(ellipse: Ellipse) -> Text {
   "semi-major {ellipse.semi_major} m, semi-minor {ellipse.semi_minor} m, "
     + "orientation {ellipse.orientation} deg"
 }
@@ -18,11 +39,4 @@ table flatness_note(flatness: Flatness) -> Str {
   :not_flat    => ""
   :nearly_flat => "note: the covariance is close to flat along some direction, so the ellipse is nearly a line\n"
   :flat        => "note: the covariance is flat along some direction, so the semi-minor axis is zero\n"
-}
-
-pub fn text(position: GridVector, ellipse: Ellipse) -> Text {
-  "grid position: {position_line(position)}\n"
-    + "error ellipse (one sigma, oriented clockwise from grid north):\n"
-    + "{annotation(ellipse)}\n"
-    + flatness_note(ellipse.flatness)
 }
