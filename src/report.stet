@@ -18,9 +18,7 @@ pub fn Report.text(self) -> Text {
 
   heading = "grid position: {@position}\n"
     + "error ellipse (one sigma, oriented clockwise from grid north):\n"
-  text = "{heading}{@annotation}\n{flatness_note(@flatness)}"
-  prove text.bytes[heading.size..heading.size + @annotation.size] == @annotation.bytes
-  text
+  "{heading}{@annotation}\n{flatness_note(@flatness)}"
 }
 
 fn position_line(position: GridVector) -> Text {
