@@ -13,3 +13,14 @@
 4. A singular covariance gives a minor axis of zero, and never a NaN. If it's flat or close to flat, I'm told, and I still get an ellipse.
 5. A covariance that isn't symmetric, or that has a negative variance, is refused.
 6. What I paste reads back as exactly the values that were printed.
+
+## Other rules
+- Lengths are rounded to 0.1 mm, and the orientation to 0.01 degrees. One that would round to 180.00 is 0.00.
+- If the two axes print the same, the orientation is 0.
+- Close to flat means that the ellipse's variance across is less than 0.00001 of its variance along, on the grid. That's an axis ratio of about 1 to 316. Its minor axis is still reported.
+- Numbers are read as 64-bit floats. A correlation within about 1e-15 of 1 or -1 is singular, and the two off-diagonal entries have to be exactly equal.
+- A fix more than 60 degrees of arc from the central meridian, or from its continuation over the poles, is refused, since the projection's series loses its accuracy there. That only happens within about 30 degrees of the equator.
+- The poles are accepted. Longitude moves nothing there, so the ellipse is a line.
+- A longitude may be from -360 to 360, and the scale has to be above 0.
+- An axis or a grid coordinate beyond about 9e14 m is refused as too large.
+- An option that's given twice is a mistake.
