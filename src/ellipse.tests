@@ -1,4 +1,3 @@
-import arrays
 import ./covariance { Matrix }
 
 // A radian of latitude is a metre north, and a radian of longitude is a metre east.
@@ -57,8 +56,9 @@ type Small = Int where -50 <= it <= 50
 
 // The model projects the covariance as J C Jᵀ, and rebuilds that matrix from the ellipse.
 test "the ellipse describes the projected covariance" (factor: [Small; 4], stretch: [Small; 4]) {
-  [a, b, c, d] = arrays.map(factor, n => F64(n))
-  [north_lat, north_lon, east_lat, east_lon] = arrays.map(stretch, n => F64(n) / 7.0)
+  [a, b, c, d] = factor.map(n => F64(n)) else panic("there are four")
+  [north_lat, north_lon, east_lat, east_lon] =
+    stretch.map(n => F64(n) / 7.0) else panic("there are four")
   given = [[a * a + b * b, a * c + b * d], [a * c + b * d, c * c + d * d]]
   rows = [[north_lat, north_lon], [east_lat, east_lon]]
   ellipse = ellipse_of(given[0][0], given[0][1], given[1][1], Jacobian {
