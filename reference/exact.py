@@ -8,8 +8,8 @@ It needs mpmath.
 """
 import sys
 from mpmath import mp, mpf, mpc, matrix, nstr
-from mpmath import asinh, atan, atan2, atanh, cos, degrees, eigsy, findroot, quad, radians
-from mpmath import sin, sinh, sqrt, tan
+from mpmath import atan, atan2, atanh, cos, degrees, eigsy, exp, findroot, pi, quad, radians
+from mpmath import sin, sqrt, tan
 
 mp.dps = 40
 RADIUS = mpf(6378137)
@@ -17,8 +17,9 @@ FLATTENING = 1 / mpf("298.257223563")
 E2 = FLATTENING * (2 - FLATTENING)
 
 
-def isometric(latitude):
-    return asinh(tan(latitude)) - sqrt(E2) * atanh(sqrt(E2) * sin(latitude))
+def stereographic(latitude):
+    """Returns exp(-isometric latitude), which unlike that latitude is smooth across the north pole."""
+    return tan(pi / 4 - latitude / 2) * exp(sqrt(E2) * atanh(sqrt(E2) * sin(latitude)))
 
 
 def meridian_radius(latitude):
@@ -32,12 +33,17 @@ def parallel_radius(latitude):
 def project(latitude, longitude, central_meridian, scale):
     """Returns the position, and its change per degree of latitude and of longitude.
 
-    Each is northing + i * easting. The fix has to be within 90 degrees of the central meridian.
+    Each is northing + i * easting. The fix can't be a pole. Beyond 90 degrees from the central
+    meridian, the arc goes on over the nearer pole, or from the equator over the north one.
     """
+    if latitude < 0:
+        position, per_latitude, per_longitude = project(-latitude, longitude, central_meridian, scale)
+        return -position.conjugate(), per_latitude.conjugate(), -per_longitude.conjugate()
+
     latitude = radians(latitude)
-    target = mpc(isometric(latitude), radians(longitude - central_meridian))
-    guess = atan(sinh(target))
-    root = findroot(lambda z: isometric(z) - target, (guess, guess * 0.9999 + 1e-9))
+    target = stereographic(latitude) * exp(mpc(0, -radians(longitude - central_meridian)))
+    guess = pi / 2 - 2 * atan(target)
+    root = findroot(lambda z: stereographic(z) - target, (guess, guess * 0.9999 + 1e-9))
     per_degree = scale * parallel_radius(root) * radians(1)
     return (
         scale * quad(meridian_radius, [0, root]),

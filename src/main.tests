@@ -55,6 +55,20 @@ test "negative numbers are read as numbers, and not as options" {
   })
 }
 
+test "a fix on the far side of a pole gets its position and its ellipse" {
+  with_tool(() => {
+    result = run_command(
+      "-70 -100 --covariance 4e-10 -3e-10 -3e-10 9e-10 --central-meridian 153 --scale 0.9996"
+    )
+    expect result.stdout.starts_with(
+      "grid position: easting 2171217.4669 m, northing -10675853.3191 m\n"
+    )
+    expect result.stdout.ends_with(
+      "\nsemi-major 2.4534 m, semi-minor 1.0095 m, orientation 90.58 deg\n"
+    )
+  })
+}
+
 test "a flat covariance is pointed out, and still gives an ellipse" {
   with_tool(() => {
     expect run_command("{paris} --covariance 1e-10 3e-10 3e-10 9e-10") == CommandResult {

@@ -70,6 +70,75 @@ test "the series agrees with the exact projection out to its limit" {
   )
 }
 
+test "past 90 degrees of longitude, the grid goes on over the nearer pole" {
+  expect_exact(
+    plain,
+    Fix { latitude: 31.0, longitude: 91.0 },
+    Exact {
+      position: (8165815.96040051, 10186093.3263594),
+      per_latitude: (-213614.484321059, -7143.52065009864),
+      per_longitude: (-6153.51282704902, 184010.032825333),
+    },
+  )
+  expect_exact(
+    plain,
+    Fix { latitude: 10.0, longitude: -120.0 },
+    Exact {
+      position: (-8095101.81428426, 17837008.1732696),
+      per_latitude: (62471.8419627285, -204045.118552296),
+      per_longitude: (-202258.648108778, -61924.8840153372),
+    },
+  )
+  expect_exact(
+    plain,
+    Fix { latitude: -60.0, longitude: 135.0 },
+    Exact {
+      position: (2362651.68523258, -12480133.4543264),
+      per_latitude: (77984.4018328004, -90026.9755635618),
+      per_longitude: (-45089.3298453468, -39057.8978691627),
+    },
+  )
+  expect_exact(
+    plain,
+    Fix { latitude: -89.9, longitude: -100.0 },
+    Exact {
+      position: (-10999.7148382732, -10003905.2768035),
+      per_latitude: (-109997.251079034, -19395.5127100436),
+      per_longitude: (-33.8515391989408, 191.981326420388),
+    },
+  )
+}
+
+test "the far side of the equator is the top of the grid, and just south of it is the bottom" {
+  expect_exact(
+    plain,
+    Fix { latitude: 0.0, longitude: 120.01 },
+    Exact {
+      position: (8420850.41739444, 20003931.4586254),
+      per_latitude: (0.0, -223365.310709427),
+      per_longitude: (-224870.68049329, 0.0),
+    },
+  )
+  expect_exact(
+    plain,
+    Fix { latitude: 0.0, longitude: 180.0 },
+    Exact {
+      position: (0.0, 20003931.4586254),
+      per_latitude: (0.0, -110574.275821594),
+      per_longitude: (-111319.490793274, 0.0),
+    },
+  )
+  expect_exact(
+    plain,
+    Fix { latitude: -1e-9, longitude: 180.0 },
+    Exact {
+      position: (0.0, -20003931.4585149),
+      per_latitude: (0.0, -110574.275821594),
+      per_longitude: (-111319.490793274, 0.0),
+    },
+  )
+}
+
 test "a fix beyond the limit is refused" {
   longitude = each(60.01, -60.01, 90.0, 119.0, 270.0)
   expect plain.project(Fix { latitude: 0.0, longitude }) fails TooFarFromMeridian {}
