@@ -19,7 +19,7 @@
 - If the two axes print the same, the orientation is 0.
 - Close to flat means that the ellipse's variance across is less than 0.00001 of its variance along, on the grid. That's an axis ratio of about 1 to 316. Its minor axis is still reported.
 - Numbers are read as 64-bit floats. A correlation within about 1e-15 of 1 or -1 is singular, and the two off-diagonal entries have to be exactly equal.
-- A fix more than 60 degrees of arc from the central meridian, or from its continuation over the poles, is refused, since the projection's series loses its accuracy there. That only happens within about 30 degrees of the equator.
+- A fix more than 60 degrees of arc from the central meridian, or from its continuation over the poles, is refused, since the projection's series loses its accuracy there. The arc is measured on the conformal sphere, so that only happens within 30.2 degrees of the equator.
 - More than 90 degrees of longitude from the central meridian, the grid goes on over the nearer pole, so northings reach about 20,000 km either way. A fix on the equator there counts as northern.
 - The poles are accepted. Longitude moves nothing there, so the ellipse is a line.
 - A longitude may be from -360 to 360, and the scale has to be above 0.

@@ -43,6 +43,9 @@ pub data TooFarFromMeridian {}
 // out its error grows quickly, and at 90 degrees the projection has no value on a sphere.
 pub const max_arc_degrees = 60.0
 
+// Rounding can put a fix that's exactly on the limit just past it. This is about 0.01 mm.
+const arc_tolerance_degrees = 1e-10
+
 const equatorial_radius = 6_378_137.0
 const flattening = 1.0 / 298.257223563
 const eccentricity = (flattening * (2.0 - flattening)).sqrt()
@@ -89,9 +92,8 @@ fn to_conformal_sphere<T: Elementary>(latitude: T, longitude: T) -> (T, T, T) {
 fn transverse_mercator<T: Elementary>(latitude: T, longitude: T) -> (T, T) {
   (forward, east, north) = to_conformal_sphere(latitude, longitude)
   from_axis = forward.hypot(north)
-  if east.real().abs().atan2(from_axis.real()).to_degrees() > max_arc_degrees {
-    fail TooFarFromMeridian {}
-  }
+  arc_degrees = east.real().abs().atan2(from_axis.real()).to_degrees()
+  if arc_degrees > max_arc_degrees + arc_tolerance_degrees { fail TooFarFromMeridian {} }
 
   // These are the projection of the sphere, and the series corrects them for the ellipsoid.
   across = (east / from_axis).asinh()

@@ -140,8 +140,14 @@ test "the far side of the equator is the top of the grid, and just south of it i
 }
 
 test "a fix beyond the limit is refused" {
-  longitude = each(60.01, -60.01, 90.0, 119.0, 270.0)
+  longitude = each(60.000001, 60.01, -60.01, 90.0, 119.0, 119.999999, 270.0)
   expect plain.project(Fix { latitude: 0.0, longitude }) fails TooFarFromMeridian {}
+}
+
+test "a fix exactly on the limit is accepted, on either side of the globe" {
+  longitude = each(60.0, 120.0, 240.0, 300.0) * each(1.0, -1.0)
+  position = plain.project(Fix { latitude: 0.0, longitude }).position
+  expect position.east.abs().is_near(8_423_099.4735, 1e-4)
 }
 
 test "a pole is a quarter of a meridian away, and longitude doesn't move it" {
