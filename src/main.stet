@@ -52,14 +52,29 @@ fn work_out(options: Options) -> Report {
 
 fn stop(exit_code: u8, message: LogLine) -> u8 { io.report(exit_code, "error-ellipse: {message}") }
 
-// Nothing is copied that hasn't been printed, letter for letter.
+// What's copied is the whole line on which the ellipse has been printed, letter for letter.
 claim before user.any_copy(copied) {
-  any io.write_stdout(printed) returned _ { printed.contains(copied) }
+  io.printed() is some(printed) and report.ellipse_line(printed) == copied.bytes
+}
+
+// It reads back as exactly the ellipse that was worked out.
+claim before user.any_copy(copied) {
+  last propagate returned ellipse
+    and report.read_back(copied) == (ellipse.semi_major, ellipse.semi_minor, ellipse.orientation)
 }
 
 claim never uses programs except [user.any_copy]
 
 fn main() -> u8 {
+  // It only exits with 0 if the copy was made, unless --no-copy ruled that out.
+  claim after cli.read<Options>(_, _, _, _, _) returned options {
+    if options.no_copy {
+      user.any_copy never called
+    } else {
+      result != 0 or user.any_copy returned true
+    }
+  }
+
   options = cli.read<Options>("error-ellipse", reject_repeats: true) catch e {
     return cli.report(e)
   }

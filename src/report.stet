@@ -1,11 +1,29 @@
 // The text that the surveyor reads.
-import ./ellipse { Ellipse, Flatness, TooLarge, to_metres }
+part proofs/report
+
+import ./ellipse { Degrees, Ellipse, Flatness, Metres, TooLarge, to_metres }
 import ./projection { GridVector }
 
 // The annotation is made once, and is both printed and copied, so the two can't differ.
 pub type Report { position: Text, pub readonly annotation: Text, flatness: Flatness }
+  claim not @position.has('\n') and not @annotation.has('\n')
+
+// Reads pasted text, for the claims. It's none unless that's just the three numbers, each between
+// its label and its unit.
+pub fn read_back(pasted: Str) -> (Metres, Metres, Degrees)? {
+  ["semi-major", major, "m,", "semi-minor", minor, "m,", "orientation", angle, "deg"] =
+    pasted.split(' ').list() else return none
+  (try Metres.read(major), try Metres.read(minor), try Degrees.read(angle))
+}
+
+// The third line of the output, which is where the ellipse is.
+pub spec fn ellipse_line(printed: [u8]) -> [u8]? { printed.parts('\n').get(2) }
 
 pub fn Report.new(position: GridVector, ellipse: Ellipse) -> Report {
+  claim if succeeds {
+    read_back(result.annotation) == (ellipse.semi_major, ellipse.semi_minor, ellipse.orientation)
+  }
+
   Report {
     position: position_line(position),
     annotation: annotation(ellipse),
@@ -14,11 +32,13 @@ pub fn Report.new(position: GridVector, ellipse: Ellipse) -> Report {
 }
 
 pub fn Report.text(self) -> Text {
-  claim result.contains(@annotation)
+  claim ellipse_line(result) == @annotation.bytes
 
-  heading = "grid position: {@position}\n"
-    + "error ellipse (one sigma, oriented clockwise from grid north):\n"
-  "{heading}{@annotation}\n{flatness_note(@flatness)}"
+  position = "grid position: {@position}"
+  heading = "error ellipse (one sigma, oriented clockwise from grid north):"
+  note = flatness_note(@flatness)
+  proof four_lines(position, heading, @annotation, note)
+  "{position}\n{heading}\n{@annotation}\n{note}"
 }
 
 fn position_line(position: GridVector) -> Text {
@@ -29,6 +49,14 @@ fn position_line(position: GridVector) -> Text {
 
 // This is plain ASCII on one line, so that it survives any drawing program's fonts and text boxes.
 fn annotation(ellipse: Ellipse) -> Text {
+  claim not result.has('\n')
+  claim read_back(result) == (ellipse.semi_major, ellipse.semi_minor, ellipse.orientation)
+
+  proof annotation_words(
+    fixed_point_text(ellipse.semi_major.units, 4),
+    fixed_point_text(ellipse.semi_minor.units, 4),
+    fixed_point_text(ellipse.orientation.units, 2),
+  )
   "semi-major {ellipse.semi_major} m, semi-minor {ellipse.semi_minor} m, "
     + "orientation {ellipse.orientation} deg"
 }

@@ -35,6 +35,15 @@ expect_exit 1 1.7e308 0 0 1.7e308
 expect_exit 0 1e-14 0 0 0 --no-copy
 printf %s "$annotation" | cmp - clipboard
 
+# Nor does an ellipse that couldn't be printed. A Mac has no /dev/full.
+if [ -c /dev/full ]; then
+  ln -sf /dev/full out
+  expect_exit 3 1e-14 0 0 0
+  rm out
+  grep -qF 'the output was lost' err
+  printf %s "$annotation" | cmp - clipboard
+fi
+
 printf '#!/bin/sh\nexit 1\n' | tee stand-ins/* > /dev/null
 expect_exit 4 4e-14 1e-14 1e-14 9e-14
 grep -qxF "$annotation" out

@@ -1,0 +1,38 @@
+// Lemmas on how the report splits into lines and words.
+part of report
+
+proof fn four_lines(first: [u8], second: [u8], third: [u8], rest: [u8]) {
+  require not first.has('\n'), not second.has('\n'), not third.has('\n')
+  claim ellipse_line(first + "\n" + second + "\n" + third + "\n" + rest) == third
+
+  parts_join(first, '\n', second)
+  parts_join(first + "\n" + second, '\n', third)
+  parts_join(first + "\n" + second + "\n" + third, '\n', rest)
+}
+
+proof fn annotation_words(major: [u8], minor: [u8], angle: [u8]) {
+  require not major.has(' '), not minor.has(' '), not angle.has(' ')
+  claim (
+    "semi-major " + major + " m, semi-minor " + minor + " m, orientation " + angle + " deg"
+  ).parts(' ')
+    == ["semi-major", major, "m,", "semi-minor", minor, "m,", "orientation", angle, "deg"]
+
+  three_words("semi-major", major, "m,")
+  three_words("semi-minor", minor, "m,")
+  three_words("orientation", angle, "deg")
+  a = "semi-major".bytes + " " + major + " " + "m,"
+  b = "semi-minor".bytes + " " + minor + " " + "m,"
+  c = "orientation".bytes + " " + angle + " " + "deg"
+  parts_join(a, ' ', b)
+  parts_join(a + " " + b, ' ', c)
+  prove "semi-major " + major + " m, semi-minor " + minor + " m, orientation " + angle + " deg"
+    == a + " " + b + " " + c
+}
+
+proof fn three_words(label: [u8], number: [u8], unit: [u8]) {
+  require not label.has(' '), not number.has(' '), not unit.has(' ')
+  claim (label + " " + number + " " + unit).parts(' ') == [label, number, unit]
+
+  parts_join(label, ' ', number)
+  parts_join(label + " " + number, ' ', unit)
+}
