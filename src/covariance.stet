@@ -10,6 +10,10 @@ pub table Unit | in_radians: F64 {
 // The entries as the surveyor gave them, in the square of a Unit.
 pub data Matrix { lat_lat: F64, lat_lon: F64, lon_lat: F64, lon_lon: F64 }
 
+pub spec fn Matrix.must_be_refused(self) -> Bool {
+  @lat_lon != @lon_lat or @lat_lat < 0.0 or @lon_lon < 0.0
+}
+
 pub table Invalid   | message: LogLine {
   not_symmetric     | "the covariance isn't symmetric: its second and third entries differ"
   negative_variance | "the covariance has a negative variance"
@@ -34,8 +38,7 @@ pub const flat_tolerance = 1e-5
 const float_tolerance = 4.0 * F64.epsilon()
 
 pub fn Covariance.new(matrix: Matrix, unit: Unit) -> Covariance {
-  claim if matrix.lat_lon != matrix.lon_lat { fails }
-  claim if matrix.lat_lat < 0.0 or matrix.lon_lon < 0.0 { fails }
+  claim if matrix.must_be_refused() { fails }
   claim if matrix.lat_lat >= 0.0 and matrix.lon_lon >= 0.0 and is_diagonal(matrix) { succeeds }
   claim if succeeds and (matrix.lat_lat == 0.0 or matrix.lon_lon == 0.0) { result.is_singular() }
 

@@ -36,7 +36,19 @@ const exit_refused: u8 = 1
 const exit_output_lost: u8 = 3
 const exit_not_copied: u8 = 4
 
+// The matrix that the user typed. The claims read it apart from `work_out`, to catch a slip there.
+spec fn Options.typed_matrix(self) -> Matrix {
+  Matrix {
+    lat_lat: @covariance.0,
+    lat_lon: @covariance.1,
+    lon_lat: @covariance.2,
+    lon_lon: @covariance.3,
+  }
+}
+
 fn work_out(options: Options) -> Report {
+  claim if options.typed_matrix().must_be_refused() { fails Invalid }
+
   (lat_lat, lat_lon, lon_lat, lon_lon) = options.covariance
   uncertainty = Covariance(Matrix { lat_lat, lat_lon, lon_lat, lon_lon }, options.unit)
   grid = Projection {
@@ -63,9 +75,25 @@ claim before user.any_copy(copied) {
     and report.read_back(copied) == (ellipse.semi_major, ellipse.semi_minor, ellipse.orientation)
 }
 
+// The claims here see every way to print and to copy. `cli` only prints the help.
 claim never uses programs except [user.any_copy]
+claim never uses Stdout except [io.write_stdout, cli.read, cli.report]
 
 fn main() -> u8 {
+  // What can't be a covariance is refused, with nothing printed and nothing copied.
+  claim every cli.read<Options>(_, _, _, _, _) returned options {
+    if options.typed_matrix().must_be_refused() {
+      result == 1 and io.write_stdout never called and user.any_copy never called
+    }
+  }
+
+  // Nor does a mistake in the command line, or any other refusal, print or copy an ellipse.
+  claim if result == 1 or result == 2 {
+    io.write_stdout never called and user.any_copy never called
+  }
+
+  claim before io.write_stdout(_) { work_out returned _ }
+
   // It only exits with 0 if the copy was made, unless --no-copy ruled that out.
   claim after cli.read<Options>(_, _, _, _, _) returned options {
     if options.no_copy {
