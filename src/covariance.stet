@@ -10,8 +10,31 @@ pub table Unit | in_radians: F64 {
 // The entries as the surveyor gave them, in the square of a Unit.
 pub data Matrix { lat_lat: F64, lat_lon: F64, lon_lat: F64, lon_lon: F64 }
 
+// These three sort matrices for the claims. They leave a little room for rounding at each limit.
+// They don't share the code's tolerances, so that a slip in one of those breaks a proof.
 pub spec fn Matrix.must_be_refused(self) -> Bool {
-  @lat_lon != @lon_lat or @lat_lat < 0.0 or @lon_lon < 0.0
+  @lat_lon != @lon_lat
+    or @lat_lat < 0.0
+    or @lon_lon < 0.0
+    or (@is_in_range() and @lat_lon.abs() > 1.000011 * @flat_entry())
+}
+
+pub spec fn Matrix.is_valid(self) -> Bool {
+  @lat_lon == @lon_lat and @is_in_range() and @lat_lon.abs() <= 1.000009 * @flat_entry()
+}
+
+// `flat_entry` rounds three times, by up to half an epsilon each. The factor is 1.5 epsilons short
+// of 1, so this takes in every matrix in range whose determinant is exactly zero.
+pub spec fn Matrix.is_flat(self) -> Bool {
+  @is_valid() and @lat_lon.abs() >= 0.9999999999999997 * @flat_entry()
+}
+
+// The size of off-diagonal entry that makes the correlation 1 or -1.
+spec fn Matrix.flat_entry(self) -> F64 { @lat_lat.sqrt() * @lon_lon.sqrt() }
+
+// The prover only follows rounding in numbers of moderate size. The program has no such limit.
+spec fn Matrix.is_in_range(self) -> Bool {
+  (@lat_lat == 0.0 or 1e-50 <= @lat_lat <= 1e50) and (@lon_lon == 0.0 or 1e-50 <= @lon_lon <= 1e50)
 }
 
 pub table Invalid   | message: LogLine {
@@ -40,6 +63,12 @@ const float_tolerance = 4.0 * F64.epsilon()
 pub fn Covariance.new(matrix: Matrix, unit: Unit) -> Covariance {
   claim if matrix.must_be_refused() { fails }
   claim if matrix.lat_lat >= 0.0 and matrix.lon_lon >= 0.0 and is_diagonal(matrix) { succeeds }
+  claim if matrix.is_valid() { succeeds }
+  claim if matrix.is_flat() { succeeds and result.is_singular() }
+  claim if matrix.is_valid() and matrix.lat_lon.abs() < (1.0 - 1e-14) * matrix.flat_entry() {
+    succeeds and not result.is_singular()
+  }
+
   claim if succeeds and (matrix.lat_lat == 0.0 or matrix.lon_lon == 0.0) { result.is_singular() }
 
   if matrix.lat_lon != matrix.lon_lat { fail Invalid.not_symmetric }
@@ -63,10 +92,22 @@ fn correlation_of(matrix: Matrix) -> F64? {
 
   // Multiplying the variances could overflow or underflow, so this divides by each root in turn.
   correlation = matrix.lat_lon / matrix.lat_lat.sqrt() / matrix.lon_lon.sqrt()
+  proof flat_stays_flat(matrix.lat_lon, matrix.lat_lat.sqrt(), matrix.lon_lon.sqrt())
   if correlation.abs() < 1.0 - float_tolerance { return correlation }
   if correlation.abs() <= 1.0 + flat_tolerance {
     return if correlation > 0.0 { 1.0 } else { -1.0 }
   }
 
   none
+}
+
+// The result is at most 4 epsilons short of 1. The prover needs the limits written out.
+proof fn flat_stays_flat(entry: F64, x: F64, y: F64) {
+  claim if 1e-26 <= x <= 1e26
+      and 1e-26 <= y <= 1e26
+      and 0.9999999999999997 * (x * y) <= entry.abs() <= 1e53 {
+    (entry / x / y).abs() >= 0.9999999999999991
+  } by {
+    cases entry >= 0.0
+  }
 }

@@ -58,3 +58,22 @@ test "what's singular as it's typed is singular as floats" (
   )
   expect covariance.is_singular()
 }
+
+// The proofs stop at variances of 1e-50 and 1e50. The scale here goes from 2^-1000 to 2^1000.
+type HalfExponent = Int where -500 <= it <= 500
+
+test "the correlation doesn't depend on how large the variances are" (
+  lat_exponent: HalfExponent,
+  lon_exponent: HalfExponent,
+) {
+  latitude_sigma = 2.0.powi(lat_exponent)
+  longitude_sigma = 2.0.powi(lon_exponent)
+  (lat_lat, lon_lon) = (latitude_sigma * latitude_sigma, longitude_sigma * longitude_sigma)
+  flat_entry = latitude_sigma * longitude_sigma
+  for (given, correlation) in [(0.3, 0.3), (-0.999, -0.999), (1.0, 1.0), (-1.000009, -1.0)] {
+    expect symmetric(lat_lat, given * flat_entry, lon_lon)
+      == Covariance { latitude_sigma, longitude_sigma, correlation }
+  }
+
+  expect symmetric(lat_lat, 1.000011 * flat_entry, lon_lon) fails :indefinite
+}
