@@ -19,9 +19,20 @@ pub type Ellipse {
 
 pub data TooLarge {}
 
+// These limits are the claims', and far beyond any survey. Much that's larger gets an ellipse too.
+pub spec fn is_moderate(covariance: Covariance, jacobian: Jacobian) -> Bool {
+  covariance.latitude_sigma.abs() <= 1.1e5
+    and covariance.longitude_sigma.abs() <= 1.1e5
+    and jacobian.is_moderate()
+}
+
 pub fn propagate(covariance: Covariance, jacobian: Jacobian) -> Ellipse {
+  claim if is_moderate(covariance, jacobian) { succeeds }
   claim if succeeds { (result.flatness == :flat) == covariance.is_singular() }
   claim if succeeds and covariance.is_singular() { result.semi_minor == 0 }
+
+  // The prover can't follow `atan2`, so that a direction is always finite is left to a test.
+  claim never panics except [to_orientation]
 
   axes = principal_axes(covariance, jacobian)
   semi_major = to_metres(axes.semi_major) else fail TooLarge {}
@@ -58,6 +69,7 @@ data Axes { semi_major: F64, semi_minor: F64, direction: F64 }
 // digits of a thin ellipse's minor axis.
 fn principal_axes(covariance: Covariance, jacobian: Jacobian) -> Axes {
   claim if result.semi_major.is_finite() { 0.0 <= result.semi_minor <= result.semi_major }
+  claim if is_moderate(covariance, jacobian) { result.semi_major <= 9e14 }
 
   correlation = covariance.correlation
   independent = ((1.0 - correlation) * (1.0 + correlation)).sqrt()

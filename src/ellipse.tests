@@ -52,6 +52,31 @@ test "an ellipse that's too large to write down is refused" {
   expect ellipse_of(each(1e30, F64.max_value()), 0.0, 1.0) fails TooLarge {}
 }
 
+test "no size of covariance or Jacobian gives a direction that's a NaN" {
+  variances = [0.0, 5e-324, 1e-300, 1.0, 1e300, F64.max_value()]
+  rates = [0.0, -0.0, 5e-324, 1e-150, -1.0, 1e300, F64.infinity(), F64.nan()]
+  (lat_lat, lon_lon) = (variances[each(0..6)], variances[each(0..6)])
+  for correlation in [0.0, 0.5, -1.0] {
+    lat_lon = correlation * lat_lat.sqrt() * lon_lon.sqrt()
+    for along in rates {
+      for across in rates {
+        jacobian = Jacobian {
+          per_latitude: GridVector { east: across, north: along },
+          per_longitude: GridVector { east: along, north: -across },
+        }
+
+        ellipse = ellipse_of(lat_lat, lat_lon, lon_lon, jacobian) catch TooLarge(_) {
+          // This Jacobian turns the covariance, and stretches it alike in every direction.
+          expect not along.hypot(across) * max(lat_lat, lon_lon).sqrt() < 1e14
+          continue
+        }
+
+        expect along.is_finite() and across.is_finite() and 0 <= ellipse.orientation < 180
+      }
+    }
+  }
+}
+
 type Small = Int where -50 <= it <= 50
 
 // The model projects the covariance as J C Jᵀ, and rebuilds that matrix from the ellipse.

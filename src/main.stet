@@ -46,8 +46,20 @@ spec fn Options.typed_matrix(self) -> Matrix {
   }
 }
 
+// A variance of 1e10 is far beyond any survey's, in any unit.
+spec fn Options.has_ordinary_covariance(self) -> Bool {
+  matrix = @typed_matrix()
+  matrix.is_valid() and matrix.lat_lat <= 1e10 and matrix.lon_lon <= 1e10
+}
+
+// Whether the projection refused the fix, or gave enormous numbers. Its claims say when it may.
+spec fn is_off_the_grid() -> Bool {
+  Projection.project failed _ or any Projection.project returned fix { not fix.is_moderate() }
+}
+
 fn work_out(options: Options) -> Report {
   claim if options.typed_matrix().must_be_refused() { fails Invalid }
+  claim if options.has_ordinary_covariance() { succeeds or is_off_the_grid() }
 
   (lat_lat, lat_lon, lon_lat, lon_lon) = options.covariance
   uncertainty = Covariance(Matrix { lat_lat, lat_lon, lon_lat, lon_lon }, options.unit)
@@ -93,6 +105,11 @@ fn main() -> u8 {
   }
 
   claim before io.write_stdout(_) { work_out returned _ }
+
+  // A valid covariance gets its ellipse, flat or not.
+  claim after cli.read<Options>(_, _, _, _, _) returned options {
+    not options.has_ordinary_covariance() or is_off_the_grid() or io.write_stdout called
+  }
 
   // It only exits with 0 if the copy was made, unless --no-copy ruled that out.
   claim after cli.read<Options>(_, _, _, _, _) returned options {

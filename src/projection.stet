@@ -25,8 +25,17 @@ pub fn GridVector.length(self) -> F64 { (@east * @east + @north * @north).sqrt()
 // In radians, clockwise from grid north.
 pub fn GridVector.bearing(self) -> F64 { @east.atan2(@north) }
 
+pub spec fn GridVector.is_within(self, limit: F64) -> Bool {
+  @east.abs() <= limit and @north.abs() <= limit
+}
+
 // How far a point moves on the grid for each radian of latitude, and of longitude.
 pub data Jacobian { per_latitude: GridVector, per_longitude: GridVector }
+
+// At a scale of 1, a radian is less than 2e7 m anywhere on the grid.
+pub spec fn Jacobian.is_moderate(self) -> Bool {
+  @per_latitude.is_within(1e9) and @per_longitude.is_within(1e9)
+}
 
 // Returns the step on the grid for a small step in latitude and longitude, in radians.
 pub fn Jacobian.apply(self, latitude: F64, longitude: F64) -> GridVector {
@@ -38,6 +47,10 @@ pub fn Jacobian.apply(self, latitude: F64, longitude: F64) -> GridVector {
 
 pub data ProjectedFix { position: GridVector, jacobian: Jacobian }
 pub data TooFarFromMeridian {}
+
+pub spec fn ProjectedFix.is_moderate(self) -> Bool {
+  @position.is_within(9e14) and @jacobian.is_moderate()
+}
 
 // Within this many degrees of arc from the central meridian, the series is good to 0.02 mm. Farther
 // out its error grows quickly, and at 90 degrees the projection has no value on a sphere.
@@ -110,6 +123,18 @@ fn transverse_mercator<T: Elementary>(latitude: T, longitude: T) -> (T, T) {
 }
 
 pub fn Projection.project(self, fix: Fix) -> ProjectedFix {
+  // The prover can't follow the trigonometry.
+  tested claim if fix.latitude.abs() >= 30.2 or (fix.longitude - @central_meridian).abs() <= 60.0 {
+    succeeds
+  }
+
+  tested claim if succeeds
+      and @scale <= 50.0
+      and @false_easting.abs() <= 1e14
+      and @false_northing.abs() <= 1e14 {
+    result.is_moderate()
+  }
+
   from_meridian = fix.longitude - @central_meridian
   [latitude, longitude] = Dual.variables([fix.latitude.to_radians(), from_meridian.to_radians()])
   (unscaled_east, unscaled_north) = transverse_mercator(latitude, longitude)
