@@ -76,6 +76,22 @@ fn work_out(options: Options) -> Report {
 
 fn stop(exit_code: u8, message: LogLine) -> u8 { io.report(exit_code, "error-ellipse: {message}") }
 
+// The output gives the ellipse that was worked out, and says if it's flat or close to flat.
+claim before io.write_stdout(printed) {
+  last propagate returned ellipse
+    and report.tells_flatness(printed, ellipse.flatness)
+    and report.ellipse_line(printed)?.utf8() is some(line)
+    and report.read_back(line) == (ellipse.semi_major, ellipse.semi_minor, ellipse.orientation)
+}
+
+// If the covariance is singular as it was typed, that ellipse is flat.
+claim before io.write_stdout(_) {
+  every cli.read<Options>(_, _, _, _, _) returned options {
+    not options.typed_matrix().is_flat()
+      or (last propagate returned ellipse and ellipse.flatness == :flat and ellipse.semi_minor == 0)
+  }
+}
+
 // What's copied is the whole line on which the ellipse has been printed, letter for letter.
 claim before user.any_copy(copied) {
   io.printed() is some(printed) and report.ellipse_line(printed) == copied.bytes

@@ -5,7 +5,7 @@ import ./ellipse { Degrees, Ellipse, Flatness, Metres, TooLarge, to_metres }
 import ./projection { GridVector }
 
 // The annotation is made once, and is both printed and copied, so the two can't differ.
-pub type Report { position: Text, pub readonly annotation: Text, flatness: Flatness }
+pub type Report { position: Text, pub readonly annotation: Text, pub readonly flatness: Flatness }
   claim not @position.has('\n') and not @annotation.has('\n')
 
 // Reads pasted text, for the claims. It's none unless that's just the three numbers, each between
@@ -19,7 +19,17 @@ pub fn read_back(pasted: Str) -> (Metres, Metres, Degrees)? {
 // The third line of the output, which is where the ellipse is.
 pub spec fn ellipse_line(printed: [u8]) -> [u8]? { printed.parts('\n').get(2) }
 
+// Whether the output ends after the ellipse, or goes on with the right note.
+pub spec fn tells_flatness(printed: [u8], flatness: Flatness) -> Bool {
+  printed.parts('\n').get(3) is some(note) and match flatness {
+    :not_flat => note.size == 0 and printed.parts('\n').size == 4
+    :nearly_flat => note.starts_with("note: the covariance is close to flat")
+    :flat => note.starts_with("note: the covariance is flat")
+  }
+}
+
 pub fn Report.new(position: GridVector, ellipse: Ellipse) -> Report {
+  claim if succeeds { result.flatness == ellipse.flatness }
   claim if succeeds {
     read_back(result.annotation) == (ellipse.semi_major, ellipse.semi_minor, ellipse.orientation)
   }
@@ -33,11 +43,14 @@ pub fn Report.new(position: GridVector, ellipse: Ellipse) -> Report {
 
 pub fn Report.text(self) -> Text {
   claim ellipse_line(result) == @annotation.bytes
+  claim tells_flatness(result, @flatness)
 
   position = "grid position: {@position}"
   heading = "error ellipse (one sigma, oriented clockwise from grid north):"
   note = flatness_note(@flatness)
   proof four_lines(position, heading, @annotation, note)
+  proof first_line_starts(note, "note: the covariance is close to flat")
+  proof first_line_starts(note, "note: the covariance is flat")
   "{position}\n{heading}\n{@annotation}\n{note}"
 }
 

@@ -3,11 +3,18 @@ part of report
 
 proof fn four_lines(first: [u8], second: [u8], third: [u8], rest: [u8]) {
   require not first.has('\n'), not second.has('\n'), not third.has('\n')
-  claim ellipse_line(first + "\n" + second + "\n" + third + "\n" + rest) == third
+  claim (first + "\n" + second + "\n" + third + "\n" + rest).parts('\n')
+    == [first, second, third] + rest.parts('\n')
 
   parts_join(first, '\n', second)
   parts_join(first + "\n" + second, '\n', third)
   parts_join(first + "\n" + second + "\n" + third, '\n', rest)
+}
+
+proof fn first_line_starts(text: [u8], start: [u8]) {
+  claim if text.starts_with(start) and not start.has('\n') {
+    text.parts('\n')[0].starts_with(start)
+  }
 }
 
 proof fn annotation_words(major: [u8], minor: [u8], angle: [u8]) {
