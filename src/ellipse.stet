@@ -1,4 +1,6 @@
 // Carries a covariance through the projection's Jacobian, to an error ellipse on the grid.
+part proofs/ellipse
+
 import ./covariance { Covariance, flat_tolerance }
 import ./projection { GridVector, Jacobian }
 
@@ -60,6 +62,37 @@ pub fn propagate(covariance: Covariance, jacobian: Jacobian) -> Ellipse {
 // An ellipse before it's rounded. The direction is in radians, clockwise from grid north.
 data Axes { semi_major: F64, semi_minor: F64, direction: F64 }
 
+// A sigma of up to 2 arcseconds, or about 60 m, at a scale near 1. The prover can only bound the
+// rounding in the axes by a fixed amount, so it needs a limit.
+spec fn is_survey_sized(covariance: Covariance, jacobian: Jacobian) -> Bool {
+  covariance.latitude_sigma.abs() <= 1e-5
+    and covariance.longitude_sigma.abs() <= 1e-5
+    and jacobian.per_latitude.is_within(2e7)
+    and jacobian.per_longitude.is_within(2e7)
+}
+
+// The squares of the semi-axes are the eigenvalues of the projected covariance, J C Jᵀ. So they add
+// up to its trace, and the semi-axes multiply to the root of its determinant.
+spec fn projected_trace(covariance: Covariance, jacobian: Jacobian) -> F64 {
+  (a, b, c, d) = sigma_steps(covariance, jacobian)
+  a * a + b * b + c * c + d * d + 2.0 * covariance.correlation * (a * c + b * d)
+}
+
+spec fn projected_determinant_root(covariance: Covariance, jacobian: Jacobian) -> F64 {
+  (a, b, c, d) = sigma_steps(covariance, jacobian)
+  (a * d - b * c).abs() * ((1.0 - covariance.correlation) * (1.0 + covariance.correlation)).sqrt()
+}
+
+// How far east and north a sigma of latitude moves the fix, and then a sigma of longitude.
+spec fn sigma_steps(covariance: Covariance, jacobian: Jacobian) -> (F64, F64, F64, F64) {
+  (
+    jacobian.per_latitude.east * covariance.latitude_sigma,
+    jacobian.per_latitude.north * covariance.latitude_sigma,
+    jacobian.per_longitude.east * covariance.longitude_sigma,
+    jacobian.per_longitude.north * covariance.longitude_sigma,
+  )
+}
+
 // The covariance's Cholesky factor splits the error into two independent parts, which the Jacobian
 // takes to the grid. The ellipse is then `first * cos t + second * sin t`, which is the sum of two
 // circles that turn in opposite directions. It's longest where they line up, and shortest where
@@ -70,6 +103,21 @@ data Axes { semi_major: F64, semi_minor: F64, direction: F64 }
 fn principal_axes(covariance: Covariance, jacobian: Jacobian) -> Axes {
   claim if result.semi_major.is_finite() { 0.0 <= result.semi_minor <= result.semi_major }
   claim if is_moderate(covariance, jacobian) { result.semi_major <= 9e14 }
+  claim if is_survey_sized(covariance, jacobian) {
+    (result.semi_major * result.semi_major + result.semi_minor * result.semi_minor).is_near(
+      projected_trace(covariance, jacobian),
+      2e-9,
+    )
+  }
+
+  claim if is_survey_sized(covariance, jacobian) {
+    (result.semi_major * result.semi_minor).is_near(
+      projected_determinant_root(covariance, jacobian),
+      2e-9,
+    )
+  } by {
+    axes_multiply(covariance, jacobian)
+  }
 
   correlation = covariance.correlation
   independent = ((1.0 - correlation) * (1.0 + correlation)).sqrt()

@@ -1,0 +1,58 @@
+// Lemmas on the product of an ellipse's semi-axes.
+part of ellipse
+
+// The area of the parallelogram with these sides.
+spec fn area(u: GridVector, v: GridVector) -> F64 { (u.east * v.north - u.north * v.east).abs() }
+
+// What the semi-axes multiply to, for an error with these two independent parts.
+spec fn axes_product(first: GridVector, second: GridVector) -> F64 {
+  clockwise =
+    GridVector { east: first.east - second.north, north: first.north + second.east }.length()
+  counterclockwise =
+    GridVector { east: first.east + second.north, north: first.north - second.east }.length()
+  (clockwise + counterclockwise) / 2.0 * ((clockwise - counterclockwise).abs() / 2.0)
+}
+
+// The product is the area that the two parts span. The correlation only shears the first part along
+// the second, which doesn't change that area.
+proof fn axes_multiply(covariance: Covariance, jacobian: Jacobian) {
+  require is_survey_sized(covariance, jacobian)
+
+  correlation = covariance.correlation
+  independent = ((1.0 - correlation) * (1.0 + correlation)).sqrt()
+  first = jacobian.apply(covariance.latitude_sigma, covariance.longitude_sigma * correlation)
+  second = jacobian.apply(0.0, covariance.longitude_sigma * independent)
+  claim axes_product(first, second).is_near(projected_determinant_root(covariance, jacobian), 2e-9)
+
+  prove 0.0 <= independent <= 1.01
+  shear_keeps_area(covariance, jacobian, independent)
+  product_is_area(first, second)
+  errors_add_up(
+    axes_product(first, second),
+    area(first, second),
+    projected_determinant_root(covariance, jacobian),
+  )
+}
+
+proof fn product_is_area(first: GridVector, second: GridVector) {
+  require first.is_within(401.0), second.is_within(203.0)
+  claim axes_product(first, second).is_near(area(first, second), 1e-9)
+  claim 0.0 <= area(first, second) <= 1e6
+}
+
+proof fn shear_keeps_area(covariance: Covariance, jacobian: Jacobian, independent: F64) {
+  require is_survey_sized(covariance, jacobian), 0.0 <= independent <= 1.01
+
+  first =
+    jacobian.apply(covariance.latitude_sigma, covariance.longitude_sigma * covariance.correlation)
+  second = jacobian.apply(0.0, covariance.longitude_sigma * independent)
+  steps = sigma_steps(covariance, jacobian)
+  claim first.is_within(401.0) and second.is_within(203.0)
+  claim area(first, second)
+    .is_near((steps.0 * steps.3 - steps.1 * steps.2).abs() * independent, 5e-10)
+}
+
+proof fn errors_add_up(x: F64, y: F64, z: F64) {
+  require 0.0 <= y <= 1e6, x.is_near(y, 1e-9), y.is_near(z, 5e-10)
+  claim x.is_near(z, 2e-9)
+}
