@@ -116,6 +116,11 @@ test "an answer that would be wrong or infinite is refused" {
     )
     expect_refusal("{paris} --covariance 1e308 0 0 1e308", 1, too_large)
     expect_refusal("{paris} --covariance 1 0 0 1 --false-northing 1e308", 1, too_large)
+    expect_refusal(
+      "0 0 --covariance 1 0 0 1 --central-meridian 0 --scale 1 --false-easting -1e15",
+      1,
+      too_large,
+    )
     expect_refusal("0 0 --covariance 0 0 0 0 --central-meridian 0 --scale 1e308", 1, too_large)
   })
 }
@@ -165,6 +170,26 @@ fn read_back(line: Str) -> (Metres, Metres, Degrees)? {
   ["semi-major", major, "m,", "semi-minor", minor, "m,", "orientation", angle, "deg"] =
     line.split(' ').list() else return none
   (try Metres.read(major), try Metres.read(minor), try Degrees.read(angle))
+}
+
+const exact_cases: Str = embed "../reference/cases.txt"
+
+test "all over the globe, what's printed is the exact answer, rounded" {
+  lines = exact_cases.lines()
+  (arguments, some(answer)) = lines[each(0..lines.size)].cut('|') else panic("a case has a bar")
+  [easting, northing, major, minor, orientation] =
+    answer.words().filter_map(word => word.to_float()) else panic("a case has five numbers")
+  with_tool(() => {
+    result = run_command(arguments)
+    expect result.exit_code == 0
+    numbers = result.stdout.words().filter_map(word => word.to_float())
+    expect numbers.size == 5
+
+    // That's half of the last digit, and for a position the series' error of 0.02 mm as well.
+    expect numbers[0].is_near(easting, 7e-5) and numbers[1].is_near(northing, 7e-5)
+    expect numbers[2].is_near(major, 5.1e-5) and numbers[3].is_near(minor, 5.1e-5)
+    expect [0.0, 180.0].any(turn => (numbers[4] + turn).is_near(orientation, 5.001e-3))
+  })
 }
 
 type AnyLatitude = Int where -900 <= it <= 900  // In tenths of a degree.
