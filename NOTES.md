@@ -11,14 +11,14 @@
 2. The semi-major axis is never smaller than the semi-minor axis, and neither is negative.
 3. The orientation is at least 0 and less than 180 degrees, as it's printed.
 4. A singular covariance gives a minor axis of zero, and never a NaN. If it's flat or close to flat, I'm told, and I still get an ellipse.
-5. A covariance that isn't symmetric, or that has a negative variance, is refused.
+5. A covariance that isn't symmetric, or that has a negative variance, is refused. No ellipse is then printed, and nothing is copied.
 6. What I paste reads back as exactly the values that were printed.
 
 ## Other rules
 - Lengths are rounded to 0.1 mm, and the orientation to 0.01 degrees. One that would round to 180.00 is 0.00.
 - If the two axes print the same, the orientation is 0.
 - Close to flat means that the ellipse's variance across is less than 0.00001 of its variance along, on the grid. That's an axis ratio of about 1 to 316. Its minor axis is still reported.
-- Numbers are read as 64-bit floats. A correlation within about 1e-15 of 1 or -1 is singular, and the two off-diagonal entries have to be exactly equal.
+- Numbers are read as 64-bit floats. A correlation within about 1e-15 of 1 or -1 is singular, and the two off-diagonal entries have to be exactly equal. Below about 1e-308 a float loses digits, so a flat covariance with such an entry may not be seen as flat, and -1e-999 is a variance of zero.
 - A fix more than 60 degrees of arc from the central meridian, or from its continuation over the poles, is refused, since the projection's series loses its accuracy there. The arc is measured on the conformal sphere, so that only happens within 30.2 degrees of the equator.
 - More than 90 degrees of longitude from the central meridian, the grid goes on over the nearer pole, so northings reach about 20,000 km either way. A fix on the equator there counts as northern.
 - The poles are accepted. Longitude moves nothing there, so the ellipse is a line.
