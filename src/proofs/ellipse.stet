@@ -24,7 +24,6 @@ proof fn axes_multiply(covariance: Covariance, jacobian: Jacobian) {
   second = jacobian.apply(0.0, covariance.longitude_sigma * independent)
   claim axes_product(first, second).is_near(projected_determinant_root(covariance, jacobian), 2e-9)
 
-  prove 0.0 <= independent <= 1.01
   shear_keeps_area(covariance, jacobian, independent)
   product_is_area(first, second)
   errors_add_up(

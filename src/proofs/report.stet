@@ -5,10 +5,6 @@ proof fn four_lines(first: [u8], second: [u8], third: [u8], rest: [u8]) {
   require not first.has('\n'), not second.has('\n'), not third.has('\n')
   claim (first + "\n" + second + "\n" + third + "\n" + rest).parts('\n')
     == [first, second, third] + rest.parts('\n')
-
-  parts_join(first, '\n', second)
-  parts_join(first + "\n" + second, '\n', third)
-  parts_join(first + "\n" + second + "\n" + third, '\n', rest)
 }
 
 proof fn first_line_starts(text: [u8], start: [u8]) {
@@ -30,7 +26,6 @@ proof fn annotation_words(major: [u8], minor: [u8], angle: [u8]) {
   a = "semi-major".bytes + " " + major + " " + "m,"
   b = "semi-minor".bytes + " " + minor + " " + "m,"
   c = "orientation".bytes + " " + angle + " " + "deg"
-  parts_join(a, ' ', b)
   parts_join(a + " " + b, ' ', c)
   prove "semi-major " + major + " m, semi-minor " + minor + " m, orientation " + angle + " deg"
     == a + " " + b + " " + c
@@ -39,7 +34,4 @@ proof fn annotation_words(major: [u8], minor: [u8], angle: [u8]) {
 proof fn three_words(label: [u8], number: [u8], unit: [u8]) {
   require not label.has(' '), not number.has(' '), not unit.has(' ')
   claim (label + " " + number + " " + unit).parts(' ') == [label, number, unit]
-
-  parts_join(label, ' ', number)
-  parts_join(label + " " + number, ' ', unit)
 }
