@@ -10,7 +10,7 @@ pub table Unit | in_radians: F64 {
 // The entries as the surveyor gave them, in the square of a Unit.
 pub data Matrix { lat_lat: F64, lat_lon: F64, lon_lat: F64, lon_lon: F64 }
 
-// These three sort matrices for the claims. They leave a little room for rounding at each limit.
+// These four sort matrices for the claims. They leave a little room for rounding at each limit.
 // They don't share the code's tolerances, so that a slip in one of those breaks a proof.
 pub spec fn Matrix.must_be_refused(self) -> Bool {
   @lat_lon != @lon_lat
@@ -27,6 +27,10 @@ pub spec fn Matrix.is_valid(self) -> Bool {
 // of 1, so this takes in every matrix in range whose determinant is exactly zero.
 pub spec fn Matrix.is_flat(self) -> Bool {
   @is_valid() and @lat_lon.abs() >= 0.9999999999999997 * @flat_entry()
+}
+
+pub spec fn Matrix.is_short_of_flat(self) -> Bool {
+  @is_valid() and @lat_lon.abs() < (1.0 - 1e-14) * @flat_entry()
 }
 
 // The size of off-diagonal entry that makes the correlation 1 or -1.
@@ -65,10 +69,7 @@ pub fn Covariance.new(matrix: Matrix, unit: Unit) -> Covariance {
   claim if matrix.lat_lat >= 0.0 and matrix.lon_lon >= 0.0 and is_diagonal(matrix) { succeeds }
   claim if matrix.is_valid() { succeeds }
   claim if matrix.is_flat() { succeeds and result.is_singular() }
-  claim if matrix.is_valid() and matrix.lat_lon.abs() < (1.0 - 1e-14) * matrix.flat_entry() {
-    succeeds and not result.is_singular()
-  }
-
+  claim if matrix.is_short_of_flat() { succeeds and not result.is_singular() }
   claim if succeeds and (matrix.lat_lat == 0.0 or matrix.lon_lon == 0.0) { result.is_singular() }
 
   if matrix.lat_lon != matrix.lon_lat { fail Invalid.not_symmetric }

@@ -84,11 +84,15 @@ claim before io.write_stdout(printed) {
     and report.read_back(line) == (ellipse.semi_major, ellipse.semi_minor, ellipse.orientation)
 }
 
-// If the covariance is singular as it was typed, that ellipse is flat.
+// That ellipse is flat if the user's covariance is singular, and not if it's short of that.
 claim before io.write_stdout(_) {
   every cli.read<Options>(_, _, _, _, _) returned options {
-    not options.typed_matrix().is_flat()
-      or (last propagate returned ellipse and ellipse.flatness == :flat and ellipse.semi_minor == 0)
+    last propagate returned ellipse
+      and if options.typed_matrix().is_flat() {
+        ellipse.flatness == :flat and ellipse.semi_minor == 0
+      } else {
+        ellipse.flatness != :flat or not options.typed_matrix().is_short_of_flat()
+      }
   }
 }
 
