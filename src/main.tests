@@ -106,6 +106,16 @@ test "what can't be a covariance is refused" {
   })
 }
 
+test "a fault in the covariance is refused even if it's too small for a float to show" {
+  (covariance, fault) = each(
+    ("-1e-999 0 0 1", "has a negative variance"),
+    ("1 0 0 -1e-999", "has a negative variance"),
+    ("1 0.1 0.10000000000000000001 1", "isn't symmetric: its second and third entries differ"),
+    ("1 1e-999 -1e-999 1", "isn't symmetric: its second and third entries differ"),
+  )
+  with_tool(() => expect_refusal("{paris} --covariance {covariance}", 1, "the covariance {fault}"))
+}
+
 test "an answer that would be wrong or infinite is refused" {
   too_large = "the ellipse or the grid position is too large to write down"
   with_tool(() => {
