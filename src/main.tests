@@ -226,3 +226,36 @@ test "what's pasted reads back as the printed values" (
     }
   })
 }
+
+type Zeros = Int where 0 <= it <= 40
+type AnyExponent = Int where -1100 <= it <= 0
+
+// Writes digits × 10^exponent with some more digits, which are zeros but for the last.
+fn with_last_digit(digits: i8, exponent: Int, zeros: Zeros, last: Int) -> Text {
+  "{digits}.{"0".repeat(zeros)}{last}e{exponent}"
+}
+
+test "symmetry and signs are judged on the entries as they're typed, however long or small" (
+  entry: i8,
+  exponent: AnyExponent,
+  zeros: Zeros,
+) {
+  plain = "{entry}e{exponent}"
+  same = with_last_digit(entry, exponent, zeros, 0)
+  other = with_last_digit(entry, exponent, zeros, 1)
+  with_tool(() => {
+    for (covariance, is_refused) in [
+      ("200 {plain} {same} 200", false),
+      ("200 {plain} {other} 200", true),
+      ("200 {other} {plain} 200", true),
+      ("{plain} 0 0 200", entry < 0),
+      ("200 0 0 {plain}", entry < 0),
+      ("0 {plain} {plain} 200", entry != 0),
+      ("200 {plain} {plain} -0", entry != 0),
+    ] {
+      result = run_command("{paris} --covariance {covariance}")
+      expect result.exit_code == if is_refused { 1 } else { 0 }
+      expect result.stdout.is_empty() == is_refused
+    }
+  })
+}
