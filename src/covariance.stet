@@ -1,5 +1,6 @@
 // Checks a latitude-longitude covariance, and finds out whether it's singular.
 import math { pi }
+import ./entry { Entry }
 
 pub table Unit | in_radians: F64 {
   degrees      | pi / 180.0
@@ -8,37 +9,52 @@ pub table Unit | in_radians: F64 {
 }
 
 // The entries as the surveyor gave them, in the square of a Unit.
-pub data Matrix { lat_lat: F64, lat_lon: F64, lon_lat: F64, lon_lon: F64 }
+pub data Matrix { lat_lat: Entry, lat_lon: Entry, lon_lat: Entry, lon_lon: Entry }
 
-// These four sort matrices for the claims. They leave a little room for rounding at each limit.
+// These five sort matrices for the claims. They leave a little room for rounding at each limit.
 // They don't share the code's tolerances, so that a slip in one of those breaks a proof.
 pub spec fn Matrix.must_be_refused(self) -> Bool {
   @lat_lon != @lon_lat
-    or @lat_lat < 0.0
-    or @lon_lon < 0.0
-    or (@is_in_range() and @lat_lon.abs() > 1.000011 * @flat_entry())
+    or @lat_lat.is_negative
+    or @lon_lon.is_negative
+    or @has_covariance_without_variance()
+    or (@is_in_range() and @lat_lon.magnitude > 1.000011 * @flat_entry())
 }
 
 pub spec fn Matrix.is_valid(self) -> Bool {
-  @lat_lon == @lon_lat and @is_in_range() and @lat_lon.abs() <= 1.000009 * @flat_entry()
+  @lat_lon == @lon_lat
+    and not @has_covariance_without_variance()
+    and @is_in_range()
+    and @lat_lon.magnitude <= 1.000009 * @flat_entry()
 }
 
 // `flat_entry` rounds three times, by up to half an epsilon each. The factor is 1.5 epsilons short
 // of 1, so this takes in every matrix in range whose determinant is exactly zero.
 pub spec fn Matrix.is_flat(self) -> Bool {
-  @is_valid() and @lat_lon.abs() >= 0.9999999999999997 * @flat_entry()
+  @is_valid() and @lat_lon.magnitude >= 0.9999999999999997 * @flat_entry()
 }
 
 pub spec fn Matrix.is_short_of_flat(self) -> Bool {
-  @is_valid() and @lat_lon.abs() < (1.0 - 1e-14) * @flat_entry()
+  @is_valid() and @lat_lon.magnitude < (1.0 - 1e-14) * @flat_entry()
+}
+
+// A variance of 1e10 is far beyond any survey's, in any unit.
+pub spec fn Matrix.is_ordinary(self) -> Bool {
+  @is_valid() and @lat_lat.magnitude <= 1e10 and @lon_lon.magnitude <= 1e10
+}
+
+spec fn Matrix.has_covariance_without_variance(self) -> Bool {
+  (@lat_lat.is_zero() or @lon_lon.is_zero()) and not @lat_lon.is_zero()
 }
 
 // The size of off-diagonal entry that makes the correlation 1 or -1.
-spec fn Matrix.flat_entry(self) -> F64 { @lat_lat.sqrt() * @lon_lon.sqrt() }
+spec fn Matrix.flat_entry(self) -> F64 { @lat_lat.magnitude.sqrt() * @lon_lon.magnitude.sqrt() }
 
 // The prover only follows rounding in numbers of moderate size. The program has no such limit.
-spec fn Matrix.is_in_range(self) -> Bool {
-  (@lat_lat == 0.0 or 1e-50 <= @lat_lat <= 1e50) and (@lon_lon == 0.0 or 1e-50 <= @lon_lon <= 1e50)
+spec fn Matrix.is_in_range(self) -> Bool { is_in_range(@lat_lat) and is_in_range(@lon_lon) }
+
+spec fn is_in_range(variance: Entry) -> Bool {
+  variance.is_zero() or (not variance.is_negative and 1e-50 <= variance.magnitude <= 1e50)
 }
 
 pub table Invalid   | message: LogLine {
@@ -57,6 +73,10 @@ pub type Covariance {
 }
   claim -1.0 <= @correlation <= 1.0
 
+pub spec fn Covariance.is_moderate(self) -> Bool {
+  @latitude_sigma.abs() <= 1.1e5 and @longitude_sigma.abs() <= 1.1e5
+}
+
 // Rounding a flat covariance to six digits can move its correlation this far, either way.
 pub const flat_tolerance = 1e-5
 
@@ -66,49 +86,58 @@ const float_tolerance = 4.0 * F64.epsilon()
 
 pub fn Covariance.new(matrix: Matrix, unit: Unit) -> Covariance {
   claim if matrix.must_be_refused() { fails }
-  claim if matrix.lat_lat >= 0.0 and matrix.lon_lon >= 0.0 and is_diagonal(matrix) { succeeds }
+  claim if is_diagonal(matrix) {
+    fails == (matrix.lat_lat.is_negative or matrix.lon_lon.is_negative)
+  }
+
   claim if matrix.is_valid() { succeeds }
+  claim if matrix.is_ordinary() { succeeds and result.is_moderate() }
   claim if matrix.is_flat() { succeeds and result.is_singular() }
   claim if matrix.is_short_of_flat() { succeeds and not result.is_singular() }
-  claim if succeeds and (matrix.lat_lat == 0.0 or matrix.lon_lon == 0.0) { result.is_singular() }
+  claim if succeeds and (matrix.lat_lat.is_zero() or matrix.lon_lon.is_zero()) {
+    result.is_singular()
+  }
 
   if matrix.lat_lon != matrix.lon_lat { fail Invalid.not_symmetric }
-  if matrix.lat_lat < 0.0 or matrix.lon_lon < 0.0 { fail Invalid.negative_variance }
+  if matrix.lat_lat.is_negative or matrix.lon_lon.is_negative { fail Invalid.negative_variance }
   Covariance {
-    latitude_sigma: matrix.lat_lat.sqrt() * unit.in_radians,
-    longitude_sigma: matrix.lon_lon.sqrt() * unit.in_radians,
+    latitude_sigma: matrix.lat_lat.magnitude.sqrt() * unit.in_radians,
+    longitude_sigma: matrix.lon_lon.magnitude.sqrt() * unit.in_radians,
     correlation: correlation_of(matrix) else fail Invalid.indefinite,
   }
 }
 
-spec fn is_diagonal(matrix: Matrix) -> Bool { matrix.lat_lon == 0.0 and matrix.lon_lat == 0.0 }
+spec fn is_diagonal(matrix: Matrix) -> Bool {
+  matrix.lat_lon.is_zero() and matrix.lon_lat == matrix.lat_lon
+}
 
 pub fn Covariance.is_singular(self) -> Bool { @correlation.abs() == 1.0 }
 
 // Returns none if it's too far beyond 1 or -1 for rounding to explain.
 fn correlation_of(matrix: Matrix) -> F64? {
-  if matrix.lat_lat == 0.0 or matrix.lon_lon == 0.0 {
-    return if matrix.lat_lon == 0.0 { 1.0 } else { none }
+  if matrix.lat_lat.is_zero() or matrix.lon_lon.is_zero() {
+    return if matrix.lat_lon.is_zero() { 1.0 } else { none }
+  }
+
+  (lat_lat, lat_lon, lon_lon) =
+    (matrix.lat_lat.magnitude, matrix.lat_lon.magnitude, matrix.lon_lon.magnitude)
+  if lat_lat == 0.0 or lon_lon == 0.0 {
+    return if lat_lon == 0.0 { 1.0 } else { none }
   }
 
   // Multiplying the variances could overflow or underflow, so this divides by each root in turn.
-  correlation = matrix.lat_lon / matrix.lat_lat.sqrt() / matrix.lon_lon.sqrt()
-  proof flat_stays_flat(matrix.lat_lon, matrix.lat_lat.sqrt(), matrix.lon_lon.sqrt())
-  if correlation.abs() < 1.0 - float_tolerance { return correlation }
-  if correlation.abs() <= 1.0 + flat_tolerance {
-    return if correlation > 0.0 { 1.0 } else { -1.0 }
-  }
-
-  none
+  strength = lat_lon / lat_lat.sqrt() / lon_lon.sqrt()
+  proof flat_stays_flat(lat_lon, lat_lat.sqrt(), lon_lon.sqrt())
+  sign = if matrix.lat_lon.is_negative { -1.0 } else { 1.0 }
+  if strength < 1.0 - float_tolerance { return sign * strength }
+  if strength <= 1.0 + flat_tolerance { sign } else { none }
 }
 
 // The result is at most 4 epsilons short of 1. The prover needs the limits written out.
 proof fn flat_stays_flat(entry: F64, x: F64, y: F64) {
   claim if 1e-26 <= x <= 1e26
       and 1e-26 <= y <= 1e26
-      and 0.9999999999999997 * (x * y) <= entry.abs() <= 1e53 {
-    (entry / x / y).abs() >= 0.9999999999999991
-  } by {
-    cases entry >= 0.0
+      and 0.9999999999999997 * (x * y) <= entry <= 1e53 {
+    entry / x / y >= 0.9999999999999991
   }
 }

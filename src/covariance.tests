@@ -1,5 +1,7 @@
+import ./matrices { matrix_of }
+
 fn symmetric(lat_lat: F64, lat_lon: F64, lon_lon: F64) -> Covariance {
-  Covariance(Matrix { lat_lat, lat_lon, lon_lat: lat_lon, lon_lon }, :radians)
+  Covariance(matrix_of(lat_lat, lat_lon, lat_lon, lon_lon), :radians)
 }
 
 test "a covariance is two standard deviations and a correlation" {
@@ -8,13 +10,13 @@ test "a covariance is two standard deviations and a correlation" {
 }
 
 test "a degree is 3,600 arcseconds" {
-  matrix = Matrix { lat_lat: 1.0, lat_lon: 0.0, lon_lat: 0.0, lon_lon: 3600.0 * 3600.0 }
+  matrix = matrix_of(1.0, 0.0, 0.0, 3600.0 * 3600.0)
   expect Covariance(matrix, :degrees).latitude_sigma.is_near(0.017453292519943295, 1e-17)
   expect Covariance(matrix, :arcseconds).longitude_sigma.is_near(0.017453292519943295, 1e-17)
 }
 
 test "the smallest asymmetry is refused" {
-  matrix = Matrix { lat_lat: 1.0, lat_lon: 0.5, lon_lat: 0.5.nextafter(1.0), lon_lon: 1.0 }
+  matrix = matrix_of(1.0, 0.5, 0.5.nextafter(1.0), 1.0)
   expect Covariance(matrix, :degrees) fails :not_symmetric
 }
 

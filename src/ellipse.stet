@@ -23,9 +23,7 @@ pub data TooLarge {}
 
 // These limits are the claims', and far beyond any survey. Much that's larger gets an ellipse too.
 pub spec fn is_moderate(covariance: Covariance, jacobian: Jacobian) -> Bool {
-  covariance.latitude_sigma.abs() <= 1.1e5
-    and covariance.longitude_sigma.abs() <= 1.1e5
-    and jacobian.is_moderate()
+  covariance.is_moderate() and jacobian.is_moderate()
 }
 
 pub fn propagate(covariance: Covariance, jacobian: Jacobian) -> Ellipse {

@@ -1,4 +1,4 @@
-import ./covariance { Matrix }
+import ./matrices { matrix_of }
 
 // A radian of latitude is a metre north, and a radian of longitude is a metre east.
 const identity = Jacobian {
@@ -7,7 +7,7 @@ const identity = Jacobian {
 }
 
 fn ellipse_of(lat_lat: F64, lat_lon: F64, lon_lon: F64, jacobian: Jacobian = identity) -> Ellipse {
-  matrix = Matrix { lat_lat, lat_lon, lon_lat: lat_lon, lon_lon }
+  matrix = matrix_of(lat_lat, lat_lon, lat_lon, lon_lon)
   propagate(Covariance(matrix, :radians), jacobian)
 }
 

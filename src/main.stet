@@ -3,6 +3,7 @@ import io
 import user
 import ./covariance { Covariance, Invalid, Matrix, Unit }
 import ./ellipse { TooLarge, propagate }
+import ./entry { Entry }
 import ./projection {
   Fix, Latitude, Longitude, Projection, Scale, TooFarFromMeridian, max_arc_degrees,
 }
@@ -10,15 +11,15 @@ import ./report { Report }
 
 // Gives a fix's error ellipse on a transverse Mercator grid of WGS 84, and copies it.
 data Options {
-  latitude: Latitude,                // of the fix, in degrees north
-  longitude: Longitude,              // of the fix, in degrees east
-  covariance: (F64, F64, F64, F64),  // row by row, with latitude first
-  unit: Unit = :degrees,             // the covariance is in the square of this
-  central_meridian: Longitude,       // in degrees east
-  scale: Scale,                      // on the central meridian, such as 0.9996
-  false_easting: F64 = 0.0,          // in metres
-  false_northing: F64 = 0.0,         // in metres
-  no_copy: Bool,                     // leave the clipboard alone
+  latitude: Latitude,                        // of the fix, in degrees north
+  longitude: Longitude,                      // of the fix, in degrees east
+  covariance: (Entry, Entry, Entry, Entry),  // row by row, with latitude first
+  unit: Unit = :degrees,                     // the covariance is in the square of this
+  central_meridian: Longitude,               // in degrees east
+  scale: Scale,                              // on the central meridian, such as 0.9996
+  false_easting: F64 = 0.0,                  // in metres
+  false_northing: F64 = 0.0,                 // in metres
+  no_copy: Bool,                             // leave the clipboard alone
 }
 
 Options is cli.Cli {
@@ -46,12 +47,6 @@ spec fn Options.typed_matrix(self) -> Matrix {
   }
 }
 
-// A variance of 1e10 is far beyond any survey's, in any unit.
-spec fn Options.has_ordinary_covariance(self) -> Bool {
-  matrix = @typed_matrix()
-  matrix.is_valid() and matrix.lat_lat <= 1e10 and matrix.lon_lon <= 1e10
-}
-
 // Whether the projection refused the fix, or gave enormous numbers. Its claims say when it may.
 spec fn is_off_the_grid() -> Bool {
   Projection.project failed _ or any Projection.project returned fix { not fix.is_moderate() }
@@ -59,7 +54,7 @@ spec fn is_off_the_grid() -> Bool {
 
 fn work_out(options: Options) -> Report {
   claim if options.typed_matrix().must_be_refused() { fails Invalid }
-  claim if options.has_ordinary_covariance() { succeeds or is_off_the_grid() }
+  claim if options.typed_matrix().is_ordinary() { succeeds or is_off_the_grid() }
 
   (lat_lat, lat_lon, lon_lat, lon_lon) = options.covariance
   uncertainty = Covariance(Matrix { lat_lat, lat_lon, lon_lat, lon_lon }, options.unit)
@@ -128,7 +123,7 @@ fn main() -> u8 {
 
   // A valid covariance gets its ellipse, flat or not.
   claim after cli.read<Options>(_, _, _, _, _) returned options {
-    not options.has_ordinary_covariance() or is_off_the_grid() or io.write_stdout called
+    not options.typed_matrix().is_ordinary() or is_off_the_grid() or io.write_stdout called
   }
 
   // It only exits with 0 if the copy was made, unless --no-copy ruled that out.
