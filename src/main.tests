@@ -89,6 +89,22 @@ test "so is one that's close to flat" {
   })
 }
 
+test "an ellipse that's close to flat gets its note even if it's too small for a float to square" {
+  with_tool(() => {
+    result =
+      run_command("48 2 --covariance 1 0.9999999 0.9999999 1 --central-meridian 3 --scale 1e-200")
+    expect result.stdout.contains("note: the covariance is close to flat")
+  })
+}
+
+test "at a pole the ellipse is a line, however large the longitude's variance is" {
+  with_tool(() => {
+    result = run_command("90 0 --covariance 1e-18 0 0 1e16 --central-meridian 0 --scale 1")
+    expect result.stdout.contains("semi-major 0.0001 m, semi-minor 0.0000 m, orientation 0.00 deg")
+    expect result.stdout.contains("note: the covariance is close to flat")
+  })
+}
+
 test "what can't be a covariance is refused" {
   with_tool(() => {
     expect_refusal(
