@@ -275,3 +275,35 @@ test "symmetry and signs are judged on the entries as they're typed, however lon
     }
   })
 }
+
+type VarianceExponent = Int where -300 <= it <= 16
+type ScaleExponent = Int where -300 <= it <= 0
+
+test "a thin ellipse gets its note at any size" (
+  latitude: AnyLatitude,
+  exponent: VarianceExponent,
+  scale: ScaleExponent,
+) {
+  grid = "{latitude}e-1 2 --central-meridian 3 --scale 1e{scale}"
+  with_tool(() => {
+    for entries in [["1", "0.99999", "0.99999", "1"], ["1", "0", "0", "0.000001"]] {
+      covariance = entries.map(entry => "{entry}e{exponent}").join(" ")
+      expect run_command("{grid} --covariance {covariance}").stdout.contains("is close to flat")
+    }
+  })
+}
+
+test "at a pole, the longitude's variance changes nothing" (
+  longitude: i8,
+  lat_exponent: VarianceExponent,
+  lon_exponent: VarianceExponent,
+) {
+  with_tool(() => {
+    for latitude in [90, -90] {
+      start = "{latitude} {longitude} --central-meridian 3 --scale 1 --covariance 1e{lat_exponent}"
+      printed = run_command("{start} 0 0 1e{lon_exponent}").stdout
+      expect printed.lines()[2] == run_command("{start} 0 0 0").stdout.lines()[2]
+      expect printed.contains("is close to flat")
+    }
+  })
+}
