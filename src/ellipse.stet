@@ -21,6 +21,9 @@ pub type Ellipse {
 
 pub data TooLarge {}
 
+// In metres. Squaring a much shorter length underflows, so the ellipse's shape can't be told.
+const shortest_axis = 1e-150
+
 // These limits are the claims', and far beyond any survey. Much that's larger gets an ellipse too.
 pub spec fn is_moderate(covariance: Covariance, jacobian: Jacobian) -> Bool {
   covariance.is_moderate() and jacobian.is_moderate()
@@ -43,7 +46,7 @@ pub fn propagate(covariance: Covariance, jacobian: Jacobian) -> Ellipse {
   orientation: Degrees = if semi_minor == semi_major { 0 } else { to_orientation(axes.direction) }
   flatness: Flatness = if covariance.is_singular() {
     :flat
-  } else if axes.semi_minor < flat_tolerance.sqrt() * axes.semi_major {
+  } else if axes.semi_minor < max(flat_tolerance.sqrt() * axes.semi_major, shortest_axis) {
     :nearly_flat
   } else {
     :not_flat

@@ -141,11 +141,18 @@ pub fn Projection.project(self, fix: Fix) -> ProjectedFix {
   east = @scale * unscaled_east
   north = @scale * unscaled_north
 
+  // Longitude moves nothing at a pole, but as floats the cosine of 90 degrees isn't quite zero.
+  per_longitude = if fix.latitude.abs() == 90.0 {
+    GridVector { east: 0.0, north: 0.0 }
+  } else {
+    GridVector { east: east.d[1], north: north.d[1] }
+  }
+
   ProjectedFix {
     position: GridVector { east: east.v + @false_easting, north: north.v + @false_northing },
     jacobian: Jacobian {
       per_latitude: GridVector { east: east.d[0], north: north.d[0] },
-      per_longitude: GridVector { east: east.d[1], north: north.d[1] },
+      per_longitude,
     },
   }
 }
