@@ -79,6 +79,18 @@ test "a flat covariance is pointed out, and still gives an ellipse" {
   })
 }
 
+test "so is one whose variance is too small for a float to hold" {
+  covariance =
+    each("1e-400 1e-200 1e-200 1", "1.21e-322 1.1e-161 1.1e-161 1", "9e-324 3e-162 3e-162 1")
+  with_tool(() => {
+    expect run_command("{paris} --covariance {covariance}") == CommandResult {
+      stdout: "{paris_heading}semi-major 73352.3484 m, semi-minor 0.0000 m, orientation 90.53 deg\n"
+        + "note: the covariance is flat along some direction, so the semi-minor axis is zero\n",
+      stderr: copied,
+    }
+  })
+}
+
 test "so is one that's close to flat" {
   with_tool(() => {
     expect run_command("{paris} --covariance 1e-10 3e-10 3e-10 9.00001e-10") == CommandResult {
