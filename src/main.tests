@@ -319,3 +319,34 @@ test "at a pole, the longitude's variance changes nothing" (
     }
   })
 }
+
+type SigmaExponent = Int where -600 <= it <= 0
+
+test "the typed correlation decides what's flat or refused, however small the variances are" (
+  sigmas: (u8, u8),
+  lat_exponent: SigmaExponent,
+  lon_exponent: SigmaExponent,
+) {
+  (x, y) = (Int(sigmas.0) + 1, Int(sigmas.1) + 1)
+  with_tool(() => {
+    for millionths in [0, 500_000, -999_999, 1_000_000, -1_000_000, 1_000_020, -2_000_000] {
+      between = "{x * y * millionths}e{lat_exponent + lon_exponent - 6}"
+      covariance = "{x * x}e{2 * lat_exponent} {between} {between} {y * y}e{2 * lon_exponent}"
+      result = run_command("{paris} --covariance {covariance}")
+      expect result.exit_code == if millionths.abs() > 1_000_000 { 1 } else { 0 }
+      expect result.stdout.contains("the covariance is flat") == (millionths.abs() == 1_000_000)
+      if millionths == -999_999 { expect result.stdout.contains("is close to flat") }
+    }
+  })
+}
+
+type Shrink = Int where 0 <= it <= 200
+
+test "a scale that makes up for a smaller covariance gives the same ellipse" (shrink: Shrink) {
+  covariance = [4, 1, 1, 9].map(entry => "{entry}e{-10 - 2 * shrink}").join(" ")
+  with_tool(() => {
+    start = "0 0 --central-meridian 0 --scale"
+    expect run_command("{start} 1e{shrink} --covariance {covariance}")
+      == run_command("{start} 1 --covariance 4e-10 1e-10 1e-10 9e-10")
+  })
+}
