@@ -19,7 +19,7 @@
 - If the two axes print the same, the orientation is 0.
 - Close to flat means that the ellipse's variance across is less than 0.00001 of its variance along, on the grid. That's an axis ratio of about 1 to 316. Its minor axis is still reported. An ellipse whose minor axis is under 1e-150 m counts too, whatever its shape.
 - The covariance's signs and symmetry are judged exactly as it's typed. So the two off-diagonal entries have to be the same number to the last digit, and a variance of zero needs them to be zero.
-- The rest is worked out in 64-bit floats. A correlation within about 1e-15 of 1 or -1 is singular. Below about 1e-308 a float loses digits, so a flat covariance with such an entry may not be seen as flat.
+- The rest is worked out in 64-bit floats. A correlation within about 1e-15 of 1 or -1 is singular. An entry beyond about 1.8e308 is a mistake, and an exponent below -2^56 is read as that.
 - A fix more than 60 degrees of arc from the central meridian, or from its continuation over the poles, is refused, since the projection's series loses its accuracy there. The arc is measured on the conformal sphere, so that only happens within 30.2 degrees of the equator.
 - More than 90 degrees of longitude from the central meridian, the grid goes on over the nearer pole, so northings reach about 20,000 km either way. A fix on the equator there counts as northern.
 - The poles are accepted. Longitude moves nothing there, so the ellipse is a line.

@@ -101,8 +101,8 @@ pub fn Covariance.new(matrix: Matrix, unit: Unit) -> Covariance {
   if matrix.lat_lon != matrix.lon_lat { fail Invalid.not_symmetric }
   if matrix.lat_lat.is_negative or matrix.lon_lon.is_negative { fail Invalid.negative_variance }
   Covariance {
-    latitude_sigma: matrix.lat_lat.magnitude.sqrt() * unit.in_radians,
-    longitude_sigma: matrix.lon_lon.magnitude.sqrt() * unit.in_radians,
+    latitude_sigma: matrix.lat_lat.root() * unit.in_radians,
+    longitude_sigma: matrix.lon_lon.root() * unit.in_radians,
     correlation: correlation_of(matrix) else fail Invalid.indefinite,
   }
 }
@@ -115,21 +115,33 @@ pub fn Covariance.is_singular(self) -> Bool { @correlation.abs() == 1.0 }
 
 // Returns none if it's too far beyond 1 or -1 for rounding to explain.
 fn correlation_of(matrix: Matrix) -> F64? {
+  claim if result is some(correlation) { -1.0 <= correlation <= 1.0 }
+  claim if matrix.is_valid() { result is not none }
+  claim if matrix.is_flat() { result is some(correlation) and correlation.abs() == 1.0 }
+  claim if matrix.is_short_of_flat() { result is some(correlation) and correlation.abs() < 1.0 }
+
   if matrix.lat_lat.is_zero() or matrix.lon_lon.is_zero() {
     return if matrix.lat_lon.is_zero() { 1.0 } else { none }
   }
 
-  (lat_lat, lat_lon, lon_lon) =
-    (matrix.lat_lat.magnitude, matrix.lat_lon.magnitude, matrix.lon_lon.magnitude)
-  if lat_lat == 0.0 or lon_lon == 0.0 {
-    return if lat_lon == 0.0 { 1.0 } else { none }
+  if matrix.lat_lon.is_zero() { return 0.0 }
+
+  // Measuring the latitude or the longitude in a smaller unit doesn't change the correlation.
+  (lat_shift, lon_shift) = (matrix.lat_lat.root_shift(), matrix.lon_lon.root_shift())
+  lat_lat = matrix.lat_lat.shifted(2 * lat_shift)
+  lat_lon = matrix.lat_lon.shifted(lat_shift + lon_shift)
+  lon_lon = matrix.lon_lon.shifted(2 * lon_shift)
+  prove if matrix.is_in_range() {
+    identical(lat_lat, matrix.lat_lat.magnitude)
+      and identical(lat_lon, matrix.lat_lon.magnitude)
+      and identical(lon_lon, matrix.lon_lon.magnitude)
   }
 
   // Multiplying the variances could overflow or underflow, so this divides by each root in turn.
   strength = lat_lon / lat_lat.sqrt() / lon_lon.sqrt()
   proof flat_stays_flat(lat_lon, lat_lat.sqrt(), lon_lon.sqrt())
   sign = if matrix.lat_lon.is_negative { -1.0 } else { 1.0 }
-  if strength < 1.0 - float_tolerance { return sign * strength }
+  if strength.abs() < 1.0 - float_tolerance { return sign * strength }
   if strength <= 1.0 + flat_tolerance { sign } else { none }
 }
 

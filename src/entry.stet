@@ -1,18 +1,45 @@
 // An entry of the covariance, exactly as the surveyor typed it.
 import decimal
 
+// The limit is that of `decimal.Written.significant`.
+type Exponent = Int where -(1 << 57) <= it <= 1 << 57
+
 // The digits have no zero at either end, so two entries are `==` just when they're the same number.
 // The magnitude is only the nearest float, which may be zero when the entry isn't.
 pub type Entry {
   pub readonly is_negative: Bool,
   digits: Text,
-  exponent: Int,  // The last digit stands for this power of ten.
+  exponent: Exponent,  // The last digit stands for this power of ten.
   pub readonly magnitude: F64,
 }
   claim @magnitude >= 0.0
   claim if @is_zero() { @magnitude == 0.0 and not @is_negative }
 
 pub fn Entry.is_zero(self) -> Bool { @digits.is_empty() }
+
+// A float loses the digits of a variance below about 1e-308. This is how many places its root has
+// to be shifted to come near 1, or 0 if a float holds the variance as it is.
+pub fn Entry.root_shift(self) -> Exponent {
+  if @is_zero() or @magnitude >= F64.smallest_normal() { return 0 }
+  -(@exponent + @digits.size) / 2
+}
+
+// The float that's nearest to the magnitude times 10^places. It's infinite if that's too large.
+pub fn Entry.shifted(self, places: Int) -> F64 {
+  require -(1 << 58) <= places <= 1 << 58
+
+  if places == 0 { return @magnitude }
+  "0{@digits}e{@exponent + places}".to_float() else F64.infinity()
+}
+
+// The magnitude's square root, which a float may hold even where it can't hold the magnitude.
+pub fn Entry.root(self) -> F64 {
+  claim if @is_zero() or 1e-50 <= @magnitude <= 1e10 { 0.0 <= result <= 1.1e5 }
+
+  shift = @root_shift()
+  if shift == 0 { return @magnitude.sqrt() }
+  @shifted(2 * shift).sqrt() * F64.from_decimal(1, -shift)
+}
 
 pub Entry is Shown {
   fn text(self) -> Text {
