@@ -29,10 +29,36 @@ pub spec fn is_moderate(covariance: Covariance, jacobian: Jacobian) -> Bool {
   covariance.is_moderate() and jacobian.is_moderate()
 }
 
+spec fn is_rounded(rounded: Metres, length: F64) -> Bool {
+  F64(rounded.units).is_near(length * 1e4, 0.501)
+}
+
+// The limits leave room for rounding on either side of 1 to 316, in an ellipse of a micron or more.
+spec fn tells_shape(axes: Axes, is_nearly_flat: Bool) -> Bool {
+  axes.semi_major < 1e-6
+    or if is_nearly_flat {
+      axes.semi_minor < 0.0032 * axes.semi_major
+    } else {
+      axes.semi_minor > 0.0031 * axes.semi_major
+    }
+}
+
 pub fn propagate(covariance: Covariance, jacobian: Jacobian) -> Ellipse {
   claim if is_moderate(covariance, jacobian) { succeeds }
   claim if succeeds { (result.flatness == :flat) == covariance.is_singular() }
   claim if succeeds and covariance.is_singular() { result.semi_minor == 0 }
+
+  // Rounding moves an axis by no more than half of its last digit.
+  claim if succeeds and is_survey_sized(covariance, jacobian) {
+    exact = principal_axes(covariance, jacobian)
+    is_rounded(result.semi_major, exact.semi_major)
+      and (covariance.is_singular() or is_rounded(result.semi_minor, exact.semi_minor))
+  }
+
+  // A thin ellipse never goes unremarked, and a wider one is never called close to flat.
+  claim if succeeds and is_survey_sized(covariance, jacobian) and not covariance.is_singular() {
+    tells_shape(principal_axes(covariance, jacobian), result.flatness == :nearly_flat)
+  }
 
   // The prover can't follow `atan2`, so that a direction is always finite is left to a test.
   claim never panics except [to_orientation]
@@ -46,7 +72,7 @@ pub fn propagate(covariance: Covariance, jacobian: Jacobian) -> Ellipse {
   orientation: Degrees = if semi_minor == semi_major { 0 } else { to_orientation(axes.direction) }
   flatness: Flatness = if covariance.is_singular() {
     :flat
-  } else if axes.semi_minor < max(flat_tolerance.sqrt() * axes.semi_major, shortest_axis) {
+  } else if axes.is_nearly_flat() {
     :nearly_flat
   } else {
     :not_flat
@@ -104,6 +130,7 @@ spec fn sigma_steps(covariance: Covariance, jacobian: Jacobian) -> (F64, F64, F6
 fn principal_axes(covariance: Covariance, jacobian: Jacobian) -> Axes {
   claim if result.semi_major.is_finite() { 0.0 <= result.semi_minor <= result.semi_major }
   claim if is_moderate(covariance, jacobian) { result.semi_major <= 9e14 }
+  claim if is_survey_sized(covariance, jacobian) { result.semi_major <= 1e8 }
   claim if is_survey_sized(covariance, jacobian) {
     (result.semi_major * result.semi_major + result.semi_minor * result.semi_minor).is_near(
       projected_trace(covariance, jacobian),
@@ -139,7 +166,17 @@ fn principal_axes(covariance: Covariance, jacobian: Jacobian) -> Axes {
 }
 
 // Returns none if the length isn't finite, or is too large to be a Metres.
-pub fn to_metres(length: F64) -> Metres? { Metres.units(try (length * 1e4).round().to_int()) }
+pub fn to_metres(length: F64) -> Metres? {
+  claim if result is some(rounded) and length.abs() <= 1e8 { is_rounded(rounded, length) }
+
+  Metres.units(try (length * 1e4).round().to_int())
+}
+
+fn Axes.is_nearly_flat(self) -> Bool {
+  claim if 0.0 <= @semi_minor <= @semi_major <= 1e8 { tells_shape(self, result) }
+
+  @semi_minor < max(flat_tolerance.sqrt() * @semi_major, shortest_axis)
+}
 
 proof fn rounding_keeps_order(shorter: F64, longer: F64) {
   claim if to_metres(longer) is not none { longer.is_finite() }

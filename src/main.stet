@@ -107,6 +107,9 @@ claim never uses programs except [user.any_copy]
 claim never uses Stdout except [io.write_stdout, cli.read, cli.report]
 
 fn main() -> u8 {
+  // The claims below start from the command line, so they'd say nothing if it weren't read.
+  claim cli.read<Options>(_, _, _, _, _) called
+
   // What can't be a covariance is refused, with nothing printed and nothing copied.
   claim every cli.read<Options>(_, _, _, _, _) returned options {
     if options.typed_matrix().must_be_refused() {
@@ -124,6 +127,11 @@ fn main() -> u8 {
   // A valid covariance gets its ellipse, flat or not.
   claim after cli.read<Options>(_, _, _, _, _) returned options {
     not options.typed_matrix().is_ordinary() or is_off_the_grid() or io.write_stdout called
+  }
+
+  // Once the ellipse is printed, the copy is tried, unless --no-copy ruled that out.
+  claim after cli.read<Options>(_, _, _, _, _) returned options {
+    options.no_copy or not (io.write_stdout returned _) or user.any_copy called
   }
 
   // It only exits with 0 if the copy was made, unless --no-copy ruled that out.
