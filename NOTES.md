@@ -5,6 +5,10 @@
 - **What unit is the covariance in?** Square degrees, like the fix, unless `--unit` says otherwise.
 - **At what confidence?** The ellipse is the standard one, of one sigma.
 - **What about a correlation beyond 1 or -1?** Both variances may be positive, but the variance along some other direction is then negative, so it's refused. Up to 1.00001 it counts as flat, since that's what rounding a flat covariance to six digits can do.
+- **Is "close to flat" judged on the grid, or on the covariance as it's typed?** On the grid, so the note describes the ellipse that's drawn. Within about 0.2 degrees of a pole, equal variances therefore get the note, and very unequal ones may not.
+- **Should the off-diagonal entries be allowed to differ by rounding?** They aren't, since SPEC.md refuses what isn't symmetric. Software that works them out separately can give two that differ in the last digit.
+- **Should a fix on the far side of the globe be refused?** It's projected like any other. A fix that far from the central meridian is more likely a mistyped one, and only its grid position shows that.
+- **Should an ellipse that prints as a circle keep its orientation?** It's given as 0, even where the axes only print the same because both are under about 0.2 mm.
 
 ## Rules that must always hold
 1. The ellipse is my covariance as it lies on the grid, stretched and turned as the projection is at my fix.

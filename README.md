@@ -19,21 +19,22 @@ Build it with `stet build`, which writes tmp/main. This is a fix in Paris, in UT
 It exits with 1 if the input is refused, 2 for a mistake in the command line, 3 if the output was lost, and 4 if the ellipse was printed but couldn't be copied.
 
 ## What's proved
-The proofs are about the numbers as they're read into 64-bit floats, and about runs that don't panic. "In range" below means that each variance is zero, or from 1e-50 to 1e50. That's a limit of the proofs, and not of the program.
+The proofs are about runs that don't panic. They take the covariance's signs, zeros and symmetry from its typed digits, and everything else from the nearest 64-bit floats. "In range" below means that each variance is zero, or from 1e-50 to 1e50. That's a limit of the proofs, and not of the program.
 
-- **Refusals.** If the covariance isn't symmetric or has a negative variance on its diagonal, the command exits with 1. So it does for one in range whose correlation is beyond ±1.000011. Whenever it exits with 1 or 2, it has printed no ellipse and copied nothing.
+- **Refusals.** If the covariance isn't symmetric or has a negative variance on its diagonal, the command exits with 1. So it does for a variance of zero with an off-diagonal entry that isn't zero, and for a covariance in range whose correlation is beyond ±1.000011. Whenever it exits with 1 or 2, it has printed no ellipse and copied nothing.
 - **A valid covariance gets its ellipse.** If it's symmetric and in range, with variances of at most 1e10 and a correlation within ±1.000009, the command writes out an ellipse, unless the projection refuses the fix or gives enormous numbers. When the projection does that is only tested.
 - **The printed numbers.** The semi-major axis is at least the semi-minor, neither is negative, and the orientation is at least 0 and less than 180. They're held as exact decimals, so none can be a NaN, and each is printed between its own label and unit.
 - **Flat covariances.** If a covariance in range is singular, its printed minor axis is zero, and the note says that it's flat. One in range whose correlation is more than 1e-14 short of ±1 is never called flat. An ellipse that's found to be close to flat gets that note, and any other gets none.
-- **The copy.** What's copied is the whole line on which the ellipse was printed, and it reads back as exactly those three values. After printing an ellipse, the command only exits with 0 if the clipboard reported success, or if `--no-copy` was given, and then nothing is copied.
-- **The size of the axes.** Before they're rounded, they're those of the covariance as the Jacobian carries it. Their squares add up to its trace, and they multiply to the root of its determinant, each to within 2e-9 m². That's proved for sigmas of up to 2 arcseconds, and a Jacobian of up to 2e7 m per radian, as it is at a scale near 1. It starts from the sigmas and the correlation, and takes the Jacobian as given.
+- **The copy.** What's copied is the whole line on which the ellipse was printed, and it reads back as exactly those three values. After printing an ellipse, the command always tries the copy, and only exits with 0 if the clipboard reported success. With `--no-copy`, nothing is copied.
+- **The size of the axes.** Before they're rounded, they're those of the covariance as the Jacobian carries it. Their squares add up to its trace, and they multiply to the root of its determinant, each to within 2e-9 m². Rounding moves each by at most 0.0501 mm, apart from a singular covariance's minor axis, which is set to zero. That's proved for sigmas of up to 2 arcseconds, and a Jacobian of up to 2e7 m per radian, as it is at a scale near 1. It starts from the sigmas and the correlation, and takes the Jacobian as given.
+- **Close to flat.** Within those same limits, take an ellipse whose semi-major axis is at least a micron, and whose covariance isn't singular. It's found to be close to flat if its minor axis is at most 0.0031 of its major, and never if it's 0.0032 or more.
 
 ## What's only tested
 - The projection and its derivatives, against the exact projection in reference/exact.py on both sides of the globe, and against differences.
 - That the projection accepts any fix within 60 degrees of longitude of the central meridian, or at least 30.2 degrees from the equator. Also that its numbers aren't enormous at a scale of up to 50, with false offsets of up to 1e14 m.
-- The orientation, the axes of a larger ellipse, the rounding, and turning the matrix and its unit into sigmas and a correlation. The whole command is compared with the exact answers in reference/cases.txt, which reference/cases.py writes.
-- Deciding that an ellipse is close to flat, and recognising a covariance that's singular as it's typed, but not quite once it's read as floats.
-- The correlation of a covariance that isn't in range.
+- The orientation, the grid position, the axes of a larger ellipse, and turning the matrix and its unit into sigmas and a correlation. The whole command is compared with the exact answers in reference/cases.txt, which reference/cases.py writes.
+- Deciding that a larger or smaller ellipse is close to flat, and recognising a covariance that's singular as it's typed, but not quite once it's read as floats.
+- Reading an entry's sign and digits from its text, and the sigmas and correlation of a covariance that isn't in range.
 - That each argument reaches its place, and the easting and northing their labels.
 - That the copy reaches the clipboard program. The tests use stand-ins for those.
 
