@@ -1,14 +1,8 @@
 # Notes
 
 ## Open questions
-- **Which ellipsoid?** SPEC.md names none. The program uses WGS 84, with the projection's origin on the equator, as UTM does. Another ellipsoid would change the axes by about one part in 10,000, and the grid position by up to hundreds of metres.
-- **What unit is the covariance in?** Square degrees, like the fix, unless `--unit` says otherwise.
-- **At what confidence?** The ellipse is the standard one, of one sigma.
-- **What about a correlation beyond 1 or -1?** Both variances may be positive, but the variance along some other direction is then negative, so it's refused. Up to 1.00001 it counts as flat, since that's what rounding a flat covariance to six digits can do.
-- **Is "close to flat" judged on the grid, or on the covariance as it's typed?** On the grid, so the note describes the ellipse that's drawn. Within about 0.2 degrees of a pole, equal variances therefore get the note, and very unequal ones may not.
-- **Should the off-diagonal entries be allowed to differ by rounding?** They aren't, since SPEC.md refuses what isn't symmetric. Software that works them out separately can give two that differ in the last digit.
-- **Should a fix on the far side of the globe be refused?** It's projected like any other. A fix that far from the central meridian is more likely a mistyped one, and only its grid position shows that.
-- **Should an ellipse that prints as a circle keep its orientation?** It's given as 0, even where the axes only print the same because both are under about 0.2 mm.
+- **Should a name that a spreadsheet would run as a formula be refused?** A name such as `=A1` goes into the table as it is, since a name is text. That matters if a file from someone else is turned into a table and opened in a spreadsheet.
+- **Should a file with semicolons or tabs between its cells be read?** Spreadsheets save those where a comma is the decimal mark. It's refused, as lacking its columns.
 
 ## Rules that must always hold
 1. The ellipse is my covariance as it lies on the grid, stretched and turned as the projection is at my fix.
@@ -16,17 +10,33 @@
 3. The orientation is at least 0 and less than 180 degrees, as it's printed.
 4. A singular covariance gives a minor axis of zero, and never a NaN. If it's flat or close to flat, I'm told, and I still get an ellipse.
 5. A covariance that isn't symmetric, or that has a negative variance, is refused. No ellipse is then printed, and nothing is copied.
-6. What I paste reads back as exactly the values that were printed.
+6. What I paste reads back as exactly the values that were printed. For a file, that's the table's names and ellipses.
+7. Each row of the table is what that point gets on its own, under its own name. No point is lost, added or moved.
+8. If any row of the file is bad, nothing is printed on standard output and nothing is copied.
 
 ## Other rules
+- The ellipsoid is WGS 84, with the projection's origin on the equator, as in UTM.
+- The covariance is in square degrees, unless `--unit` says otherwise. In metres, it's on the ellipsoid, along true north and then true east.
+- The ellipse is the standard one, of one sigma.
+- A correlation beyond 1.00001 or -1.00001 is refused. From 1 or -1 up to that it counts as flat, since that's what rounding a flat covariance to six digits can do.
 - Lengths are rounded to 0.1 mm, and the orientation to 0.01 degrees. One that would round to 180.00 is 0.00.
-- If the two axes print the same, the orientation is 0.
+- If the two axes print the same, the orientation is 0, even where that's only because both are under about 0.2 mm.
 - Close to flat means that the ellipse's variance across is less than 0.00001 of its variance along, on the grid. That's an axis ratio of about 1 to 316. Its minor axis is still reported. An ellipse whose minor axis is under 1e-150 m counts too, whatever its shape.
-- The covariance's signs and symmetry are judged exactly as it's typed. So the two off-diagonal entries have to be the same number to the last digit, and a variance of zero needs them to be zero.
+- Since that's judged on the grid, equal variances in an angular unit get the note within about 0.2 degrees of a pole, and very unequal ones may not.
+- The covariance's signs and symmetry are judged exactly as it's typed. So the two off-diagonal entries have to be the same number to the last digit, and a variance of zero needs them to be zero. In a file, a sigma's sign and a correlation's limit are judged as they're typed too.
 - The rest is worked out in 64-bit floats. A correlation within about 1e-15 of 1 or -1 is singular. An entry beyond about 1.8e308 is a mistake, and an exponent below -2^56 is read as that.
 - A fix more than 60 degrees of arc from the central meridian, or from its continuation over the poles, is refused, since the projection's series loses its accuracy there. The arc is measured on the conformal sphere, so that only happens within 30.2 degrees of the equator.
-- More than 90 degrees of longitude from the central meridian, the grid goes on over the nearer pole, so northings reach about 20,000 km either way. A fix on the equator there counts as northern.
-- The poles are accepted. Longitude moves nothing there, so the ellipse is a line.
+- A fix on the far side of the globe is projected like any other. More than 90 degrees of longitude from the central meridian, the grid goes on over the nearer pole, so northings reach about 20,000 km either way. A fix on the equator there counts as northern.
+- The poles are accepted. Longitude moves nothing there, so in an angular unit the ellipse is a line. In metres it keeps its width, with north and east as they are just short of the pole on the given longitude.
 - A longitude may be from -360 to 360, and the scale has to be above 0.
 - An axis or a grid coordinate beyond about 9e14 m is refused as too large.
 - An option that's given twice is a mistake.
+
+### In a file of points
+- The header is the first row that isn't empty. A column that's ignored may be repeated, or have no name.
+- `correlation` belongs to the sigmas' set, so it can't go with a covariance. Where that column is there, an empty cell in it is bad. A sigma of zero goes with any correlation that's within the limit.
+- Spaces around a value are ignored both inside and outside its quotes. A tab or a no-break space is part of the value, but for a tab outside its quotes.
+- A control character is one from U+0000 to U+001F, or from U+007F to U+009F.
+- A line ends with LF or CR LF. A CR by itself, outside quotes, makes its row bad.
+- A quote in a cell that isn't quoted is broken quoting. The reading ends at broken quoting, after the bad rows above it have been reported. It goes on past a row that isn't UTF-8.
+- A bad row is reported once, with the first fault that's found in it. If the header is at fault, all its faults are reported, and the rows aren't looked at.
