@@ -61,3 +61,45 @@
 83 93 --covariance 0.01 0.0299999 0.0299999 0.09 --unit arcseconds --central-meridian 3 --scale 0.9996 --false-easting 500000 --false-northing 0 | 1283457.172898 9997964.943021 3.326484 0.002770 110.084621
 83 -73 --covariance 0 0 0 1e-11 --unit radians --central-meridian -177 --scale 1 --false-easting 0 --false-northing 10000000 | 760266.277024 20191995.489917 2.483606 0.000000 165.899061
 83 -43 --covariance 0.04 0.01 0.01 0.03 --unit degrees --central-meridian 171 --scale 0.5 --false-easting -250 --false-northing -75 | 218138.856382 5325490.463195 11198.994189 1130.696706 35.564827
+-90 -168 --covariance 0.0004 0.0001 0.0001 0.0009 --unit metres --central-meridian 3 --scale 0.9996 --false-easting 500000 --false-northing 0 | 500000.000000 -9997964.943021 0.030307 0.019505 88.099295
+-90 58 --covariance 2500 -1500 -1500 1250 --unit metres --central-meridian -177 --scale 1 --false-easting 0 --false-northing 10000000 | 0.000000 -1965.729313 59.160798 15.811388 21.309932
+-90 78 --covariance 9 12 12 16 --unit metres --central-meridian 171 --scale 0.5 --false-easting -250 --false-northing -75 | -250.000000 -5001057.864656 2.500000 0.000000 140.130102
+-90 -52 --covariance 0 0 0 7e5 --unit metres --central-meridian 3 --scale 0.9996 --false-easting 500000 --false-northing 0 | 500000.000000 -9997964.943021 836.325363 0.000000 35.000000
+-90 -179 --covariance 0.0004 0.0001 0.0001 0.0009 --unit metres --central-meridian -177 --scale 1 --false-easting 0 --false-northing 10000000 | 0.000000 -1965.729313 0.030319 0.019513 77.099295
+-90 -161 --covariance 2500 -1500 -1500 1250 --unit metres --central-meridian 171 --scale 0.5 --false-easting -250 --false-northing -75 | -250.000000 -5001057.864656 29.580399 7.905694 174.309932
+-90 93 --covariance 9 12 12 16 --unit metres --central-meridian 3 --scale 0.9996 --false-easting 500000 --false-northing 0 | 500000.000000 -9997964.943021 4.998000 0.000000 143.130102
+-90 -73 --covariance 0 0 0 7e5 --unit metres --central-meridian -177 --scale 1 --false-easting 0 --false-northing 10000000 | 0.000000 -1965.729313 836.660027 0.000000 14.000000
+-90 -43 --covariance 0.0004 0.0001 0.0001 0.0009 --unit metres --central-meridian 171 --scale 0.5 --false-easting -250 --false-northing -75 | -250.000000 -5001057.864656 0.015160 0.009756 45.099295
+-62 -168 --covariance 2500 -1500 -1500 1250 --unit metres --central-meridian 3 --scale 0.9996 --false-easting 500000 --false-northing 0 | 29693.195078 -13089038.573415 59.297494 15.847922 154.270905
+-62 58 --covariance 9 12 12 16 --unit metres --central-meridian -177 --scale 1 --false-easting 0 --false-northing 10000000 | -2592485.500249 -1894753.571958 5.416393 0.000000 104.721667
+-62 78 --covariance 0 0 0 7e5 --unit metres --central-meridian 171 --scale 0.5 --false-easting -250 --false-northing -75 | -1626206.158901 -5089992.740650 473.506543 0.000000 176.604580
+-62 -52 --covariance 0.0004 0.0001 0.0001 0.0009 --unit metres --central-meridian 3 --scale 0.9996 --false-easting 500000 --false-northing 0 | -2091448.506049 -8105934.215513 0.032831 0.021129 27.507731
+-62 -179 --covariance 2500 -1500 -1500 1250 --unit metres --central-meridian -177 --scale 1 --false-easting 0 --false-northing 10000000 | -104784.593692 3121454.076662 59.168752 15.813514 144.543879
+-62 -161 --covariance 9 12 12 16 --unit metres --central-meridian 171 --scale 0.5 --false-easting -250 --false-northing -75 | 716234.347631 -3597665.395101 2.563090 0.000000 78.280495
+-62 93 --covariance 0 0 0 7e5 --unit metres --central-meridian 3 --scale 0.9996 --false-easting 500000 --false-northing 0 | 3755881.715794 -9997964.943021 946.998655 0.000000 0.000000
+-62 -73 --covariance 0.0004 0.0001 0.0001 0.0009 --unit metres --central-meridian -177 --scale 1 --false-easting 0 --false-northing 10000000 | 3143800.443138 -819905.148405 0.034052 0.021915 4.862180
+-62 -43 --covariance 2500 -1500 -1500 1250 --unit metres --central-meridian 171 --scale 0.5 --false-easting -250 --false-northing -75 | 859282.476162 -6328519.737070 30.656442 8.193279 115.531010
+0 -168 --covariance 9 12 12 16 --unit metres --central-meridian 3 --scale 0.9996 --false-easting 500000 --false-northing 0 | -505646.899516 19995929.886042 5.060729 0.000000 53.130102
+0 58 --covariance 0 0 0 7e5 --unit metres --central-meridian -177 --scale 1 --false-easting 0 --false-northing 10000000 | -7376342.185919 30003931.458625 1468.850212 0.000000 90.000000
+0 116 --covariance 0.0004 0.0001 0.0001 0.0009 --unit metres --central-meridian 171 --scale 0.5 --false-easting -250 --false-northing -75 | -3688421.092959 -75.000000 0.026614 0.017128 79.099295
+0 1 --covariance 2500 -1500 -1500 1250 --unit metres --central-meridian 3 --scale 0.9996 --false-easting 500000 --false-northing 0 | 277404.560324 0.000000 59.173423 15.814763 146.309932
+0 -149 --covariance 9 12 12 16 --unit metres --central-meridian -177 --scale 1 --false-easting 0 --false-northing 10000000 | 3249972.337647 10000000.000000 5.668256 0.000000 53.130102
+0 -43 --covariance 0 0 0 7e5 --unit metres --central-meridian 171 --scale 0.5 --false-easting -250 --false-northing -75 | 2015130.559572 10001890.729313 505.373358 0.000000 90.000000
+48 -168 --covariance 0.0004 0.0001 0.0001 0.0009 --unit metres --central-meridian 3 --scale 0.9996 --false-easting 500000 --false-northing 0 | -171063.799858 14640308.056855 0.030475 0.019613 72.386098
+48 58 --covariance 2500 -1500 -1500 1250 --unit metres --central-meridian -177 --scale 1 --false-easting 0 --false-northing 10000000 | -3934030.955984 23046795.002943 70.729811 18.903337 99.569012
+48 78 --covariance 9 12 12 16 --unit metres --central-meridian 171 --scale 0.5 --false-easting -250 --false-northing -75 | -2578967.180711 5151173.914852 3.356330 0.000000 147.154325
+48 -52 --covariance 0 0 0 7e5 --unit metres --central-meridian 3 --scale 0.9996 --false-easting 500000 --false-northing 0 | -3432457.343602 6954353.601100 999.870471 0.000000 136.740921
+48 -179 --covariance 0.0004 0.0001 0.0001 0.0009 --unit metres --central-meridian -177 --scale 1 --false-easting 0 --false-northing 10000000 | -149247.573991 15320363.759386 0.030328 0.019518 80.585858
+48 -161 --covariance 2500 -1500 -1500 1250 --unit metres --central-meridian 171 --scale 0.5 --false-easting -250 --false-northing -75 | 1038570.919534 2855186.369007 31.161432 8.328243 124.742639
+48 93 --covariance 9 12 12 16 --unit metres --central-meridian 3 --scale 0.9996 --false-easting 500000 --false-northing 0 | 5665927.461992 9997964.943021 6.717300 0.000000 143.130102
+48 -73 --covariance 0 0 0 7e5 --unit metres --central-meridian -177 --scale 1 --false-easting 0 --false-northing 10000000 | 4944058.427932 21371067.627788 1099.080657 0.000000 161.490880
+48 -43 --covariance 0.0004 0.0001 0.0001 0.0009 --unit metres --central-meridian 171 --scale 0.5 --false-easting -250 --false-northing -75 | 1256282.047011 7049285.314415 0.016350 0.010522 105.733243
+90 -168 --covariance 2500 -1500 -1500 1250 --unit metres --central-meridian 3 --scale 0.9996 --false-easting 500000 --false-northing 0 | 500000.000000 9997964.943021 59.137134 15.805064 137.309932
+90 58 --covariance 9 12 12 16 --unit metres --central-meridian -177 --scale 1 --false-easting 0 --false-northing 10000000 | 0.000000 20001965.729313 5.000000 0.000000 178.130102
+90 78 --covariance 0 0 0 7e5 --unit metres --central-meridian 171 --scale 0.5 --false-easting -250 --false-northing -75 | -250.000000 5000907.864656 418.330013 0.000000 3.000000
+90 -52 --covariance 0.0004 0.0001 0.0001 0.0009 --unit metres --central-meridian 3 --scale 0.9996 --false-easting 500000 --false-northing 0 | 500000.000000 9997964.943021 0.030307 0.019505 134.099295
+90 -179 --covariance 2500 -1500 -1500 1250 --unit metres --central-meridian -177 --scale 1 --false-easting 0 --false-northing 10000000 | 0.000000 20001965.729313 59.160798 15.811388 148.309932
+90 -161 --covariance 9 12 12 16 --unit metres --central-meridian 171 --scale 0.5 --false-easting -250 --false-northing -75 | -250.000000 5000907.864656 2.500000 0.000000 25.130102
+90 93 --covariance 0 0 0 7e5 --unit metres --central-meridian 3 --scale 0.9996 --false-easting 500000 --false-northing 0 | 500000.000000 9997964.943021 836.325363 0.000000 180.000000
+90 -73 --covariance 0.0004 0.0001 0.0001 0.0009 --unit metres --central-meridian -177 --scale 1 --false-easting 0 --false-northing 10000000 | 0.000000 20001965.729313 0.030319 0.019513 155.099295
+90 -43 --covariance 2500 -1500 -1500 1250 --unit metres --central-meridian 171 --scale 0.5 --false-easting -250 --false-northing -75 | -250.000000 5000907.864656 29.580399 7.905694 0.309932

@@ -2,10 +2,16 @@
 import math { pi }
 import ./entry { Entry }
 
-pub table Unit | in_radians: F64 {
-  degrees      | pi / 180.0
-  arcseconds   | pi / 648_000.0
-  radians      | 1.0
+// What a covariance measures: changes of latitude and longitude, in radians, or lengths along true
+// north and true east, in metres.
+pub type Measure = angle | length
+
+// The size is in its measure's radians or metres.
+pub table Unit | measure: Measure | size: F64 {
+  degrees      | :angle           | pi / 180.0
+  arcseconds   | :angle           | pi / 648_000.0
+  radians      | :angle           | 1.0
+  metres       | :length          | 1.0
 }
 
 // The entries as the surveyor gave them, in the square of a Unit.
@@ -64,9 +70,10 @@ pub table Invalid   | message: LogLine {
     | "the covariance has a negative variance along some direction: its correlation is beyond 1 or -1"
 }
 
-// The standard deviations are in radians. A singular covariance has a correlation of exactly 1 or
-// -1, even if that's because a variance is zero and any correlation would describe it.
+// A singular covariance has a correlation of exactly 1 or -1, even if that's because a variance is
+// zero and any correlation would describe it.
 pub type Covariance {
+  pub readonly measure: Measure,
   pub readonly latitude_sigma: F64,
   pub readonly longitude_sigma: F64,
   pub readonly correlation: F64,
@@ -101,8 +108,9 @@ pub fn Covariance.new(matrix: Matrix, unit: Unit) -> Covariance {
   if matrix.lat_lon != matrix.lon_lat { fail Invalid.not_symmetric }
   if matrix.lat_lat.is_negative or matrix.lon_lon.is_negative { fail Invalid.negative_variance }
   Covariance {
-    latitude_sigma: matrix.lat_lat.root() * unit.in_radians,
-    longitude_sigma: matrix.lon_lon.root() * unit.in_radians,
+    measure: unit.measure,
+    latitude_sigma: matrix.lat_lat.root() * unit.size,
+    longitude_sigma: matrix.lon_lon.root() * unit.size,
     correlation: correlation_of(matrix) else fail Invalid.indefinite,
   }
 }

@@ -6,7 +6,7 @@ fn symmetric(lat_lat: F64, lat_lon: F64, lon_lon: F64) -> Covariance {
 
 test "a covariance is two standard deviations and a correlation" {
   expect symmetric(4.0, -3.0, 9.0)
-    == Covariance { latitude_sigma: 2.0, longitude_sigma: 3.0, correlation: -0.5 }
+    == Covariance { measure: :angle, latitude_sigma: 2.0, longitude_sigma: 3.0, correlation: -0.5 }
 }
 
 test "a degree is 3,600 arcseconds" {
@@ -74,7 +74,7 @@ test "the correlation doesn't depend on how large the variances are" (
   flat_entry = latitude_sigma * longitude_sigma
   for (given, correlation) in [(0.3, 0.3), (-0.999, -0.999), (1.0, 1.0), (-1.000009, -1.0)] {
     expect symmetric(lat_lat, given * flat_entry, lon_lon)
-      == Covariance { latitude_sigma, longitude_sigma, correlation }
+      == Covariance { measure: :angle, latitude_sigma, longitude_sigma, correlation }
   }
 
   expect symmetric(lat_lat, 1.000011 * flat_entry, lon_lon) fails :indefinite

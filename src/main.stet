@@ -13,7 +13,7 @@ import ./report { Report }
 data Options {
   latitude: Latitude,                        // of the fix, in degrees north
   longitude: Longitude,                      // of the fix, in degrees east
-  covariance: (Entry, Entry, Entry, Entry),  // row by row, with latitude first
+  covariance: (Entry, Entry, Entry, Entry),  // row by row, with latitude or north first
   unit: Unit = :degrees,                     // the covariance is in the square of this
   central_meridian: Longitude,               // in degrees east
   scale: Scale,                              // on the central meridian, such as 0.9996
@@ -66,7 +66,12 @@ fn work_out(options: Options) -> Report {
   }
 
   fix = grid.project(Fix { latitude: options.latitude, longitude: options.longitude })
-  Report(fix.position, propagate(uncertainty, fix.jacobian))
+  jacobian = match uncertainty.measure {
+    :angle => fix.jacobian
+    :length => fix.jacobian_per_metre
+  }
+
+  Report(fix.position, propagate(uncertainty, jacobian))
 }
 
 fn stop(exit_code: u8, message: LogLine) -> u8 { io.report(exit_code, "error-ellipse: {message}") }

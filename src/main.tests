@@ -40,6 +40,26 @@ test "the fix and its ellipse are placed on the grid" {
   })
 }
 
+test "a covariance in square metres is along true north and true east" {
+  annotation = "semi-major 0.0303 m, semi-minor 0.0195 m, orientation 79.63 deg"
+  with_tool(() => {
+    expect run_command("{paris} --covariance 0.0004 0.0001 0.0001 0.0009 --unit metres")
+      == CommandResult { stdout: "{paris_heading}{annotation}\n", stderr: copied }
+  })
+}
+
+test "in metres, a pole's ellipse is the one just short of it" (longitude: i8) {
+  rest = "{longitude} --covariance 9 -2 -2 1 --unit metres --central-meridian 3 --scale 1"
+  with_tool(() => {
+    for sign in ["", "-"] {
+      at_pole = run_command("{sign}90 {rest}").stdout.lines()
+      expect at_pole[2].starts_with("semi-major 3.0777 m, semi-minor 0.7265 m")
+        and at_pole.size == 3
+      expect at_pole[2] == run_command("{sign}89.9999999 {rest}").stdout.lines()[2]
+    }
+  })
+}
+
 test "negative numbers are read as numbers, and not as options" {
   with_tool(() => {
     result = run_command(

@@ -29,7 +29,8 @@ pub spec fn GridVector.is_within(self, limit: F64) -> Bool {
   @east.abs() <= limit and @north.abs() <= limit
 }
 
-// How far a point moves on the grid for each radian of latitude, and of longitude.
+// How far a point moves on the grid for each radian of latitude, and of longitude, or else for each
+// metre along true north, and along true east.
 pub data Jacobian { per_latitude: GridVector, per_longitude: GridVector }
 
 // At a scale of 1, a radian is less than 2e7 m anywhere on the grid.
@@ -37,7 +38,7 @@ pub spec fn Jacobian.is_moderate(self) -> Bool {
   @per_latitude.is_within(1e9) and @per_longitude.is_within(1e9)
 }
 
-// Returns the step on the grid for a small step in latitude and longitude, in radians.
+// Returns the step on the grid for a small step in latitude and longitude, in the Jacobian's unit.
 pub fn Jacobian.apply(self, latitude: F64, longitude: F64) -> GridVector {
   GridVector {
     east: @per_latitude.east * latitude + @per_longitude.east * longitude,
@@ -45,11 +46,11 @@ pub fn Jacobian.apply(self, latitude: F64, longitude: F64) -> GridVector {
   }
 }
 
-pub data ProjectedFix { position: GridVector, jacobian: Jacobian }
+pub data ProjectedFix { position: GridVector, jacobian: Jacobian, jacobian_per_metre: Jacobian }
 pub data TooFarFromMeridian {}
 
 pub spec fn ProjectedFix.is_moderate(self) -> Bool {
-  @position.is_within(9e14) and @jacobian.is_moderate()
+  @position.is_within(9e14) and @jacobian.is_moderate() and @jacobian_per_metre.is_moderate()
 }
 
 // Within this many degrees of arc from the central meridian, the series is good to 0.02 mm. Farther
@@ -122,6 +123,23 @@ fn transverse_mercator<T: Elementary>(latitude: T, longitude: T) -> (T, T) {
   (rectifying_radius * easting, rectifying_radius * northing)
 }
 
+// The metres on the ellipsoid in a radian of latitude. The latitude is in radians.
+fn meridian_radius(latitude: F64) -> F64 {
+  shrink = 1.0 - (eccentricity * latitude.sin()).powi(2)
+  equatorial_radius * (1.0 - eccentricity.powi(2)) / (shrink * shrink.sqrt())
+}
+
+// The projection keeps angles, so a metre east is a metre north, turned a quarter clockwise. Unlike
+// the rate per longitude divided by the parallel's radius, that holds at the poles.
+fn per_metre(per_latitude: GridVector, latitude: F64) -> Jacobian {
+  radius = meridian_radius(latitude)
+  (east, north) = (per_latitude.east / radius, per_latitude.north / radius)
+  Jacobian {
+    per_latitude: GridVector { east, north },
+    per_longitude: GridVector { east: north, north: -east },
+  }
+}
+
 pub fn Projection.project(self, fix: Fix) -> ProjectedFix {
   // The prover can't follow the trigonometry.
   tested claim if fix.latitude.abs() >= 30.2 or (fix.longitude - @central_meridian).abs() <= 60.0 {
@@ -140,6 +158,7 @@ pub fn Projection.project(self, fix: Fix) -> ProjectedFix {
   (unscaled_east, unscaled_north) = transverse_mercator(latitude, longitude)
   east = @scale * unscaled_east
   north = @scale * unscaled_north
+  per_latitude = GridVector { east: east.d[0], north: north.d[0] }
 
   // Longitude moves nothing at a pole, but as floats the cosine of 90 degrees isn't quite zero.
   per_longitude = if fix.latitude.abs() == 90.0 {
@@ -150,9 +169,7 @@ pub fn Projection.project(self, fix: Fix) -> ProjectedFix {
 
   ProjectedFix {
     position: GridVector { east: east.v + @false_easting, north: north.v + @false_northing },
-    jacobian: Jacobian {
-      per_latitude: GridVector { east: east.d[0], north: north.d[0] },
-      per_longitude,
-    },
+    jacobian: Jacobian { per_latitude, per_longitude },
+    jacobian_per_metre: per_metre(per_latitude, latitude.v),
   }
 }
