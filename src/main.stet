@@ -1,12 +1,11 @@
 import cli
 import io
 import user
+import ./answer { Answer, NoAnswer }
 import ./covariance { Covariance, Invalid, Matrix, Unit }
-import ./ellipse { TooLarge, propagate }
+import ./ellipse { propagate }
 import ./entry { Entry }
-import ./projection {
-  Fix, Latitude, Longitude, Projection, Scale, TooFarFromMeridian, max_arc_degrees,
-}
+import ./projection { Fix, Latitude, Longitude, Projection, Scale }
 import ./report { Report }
 
 // Gives a fix's error ellipse on a transverse Mercator grid of WGS 84, and copies it.
@@ -37,6 +36,15 @@ const exit_refused: u8 = 1
 const exit_output_lost: u8 = 3
 const exit_not_copied: u8 = 4
 
+fn Options.grid(self) -> Projection {
+  Projection {
+    central_meridian: @central_meridian,
+    scale: @scale,
+    false_easting: @false_easting,
+    false_northing: @false_northing,
+  }
+}
+
 // The matrix that the user typed. The claims read it apart from `work_out`, to catch a slip there.
 spec fn Options.typed_matrix(self) -> Matrix {
   Matrix {
@@ -58,20 +66,8 @@ fn work_out(options: Options) -> Report {
 
   (lat_lat, lat_lon, lon_lat, lon_lon) = options.covariance
   uncertainty = Covariance(Matrix { lat_lat, lat_lon, lon_lat, lon_lon }, options.unit)
-  grid = Projection {
-    central_meridian: options.central_meridian,
-    scale: options.scale,
-    false_easting: options.false_easting,
-    false_northing: options.false_northing,
-  }
-
-  fix = grid.project(Fix { latitude: options.latitude, longitude: options.longitude })
-  jacobian = match uncertainty.measure {
-    :angle => fix.jacobian
-    :length => fix.jacobian_per_metre
-  }
-
-  Report(fix.position, propagate(uncertainty, jacobian))
+  fix = Fix { latitude: options.latitude, longitude: options.longitude }
+  Report(Answer(options.grid(), fix, uncertainty))
 }
 
 fn stop(exit_code: u8, message: LogLine) -> u8 { io.report(exit_code, "error-ellipse: {message}") }
@@ -155,9 +151,7 @@ fn main() -> u8 {
   answer = work_out(options) catch e {
     return stop(exit_refused, match e {
       Invalid(reason) => reason.message
-      TooFarFromMeridian(_) =>
-        "the fix is more than {max_arc_degrees} degrees of arc from the central meridian"
-      TooLarge(_) => "the ellipse or the grid position is too large to write down"
+      NoAnswer(reason) => reason.message
     })
   }
 

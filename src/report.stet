@@ -1,8 +1,8 @@
 // The text that the surveyor reads.
 part proofs/report
 
-import ./ellipse { Degrees, Ellipse, Flatness, Metres, TooLarge, to_metres }
-import ./projection { GridVector }
+import ./answer { Answer }
+import ./ellipse { Degrees, Ellipse, Flatness, Metres }
 
 // The annotation is made once, and is both printed and copied, so the two can't differ.
 pub type Report { position: Text, pub readonly annotation: Text, pub readonly flatness: Flatness }
@@ -28,16 +28,15 @@ pub spec fn tells_flatness(printed: [u8], flatness: Flatness) -> Bool {
   }
 }
 
-pub fn Report.new(position: GridVector, ellipse: Ellipse) -> Report {
-  claim if succeeds { result.flatness == ellipse.flatness }
-  claim if succeeds {
-    read_back(result.annotation) == (ellipse.semi_major, ellipse.semi_minor, ellipse.orientation)
-  }
+pub fn Report.new(answer: Answer) -> Report {
+  claim result.flatness == answer.ellipse.flatness
+  claim read_back(result.annotation)
+    == (answer.ellipse.semi_major, answer.ellipse.semi_minor, answer.ellipse.orientation)
 
   Report {
-    position: position_line(position),
-    annotation: annotation(ellipse),
-    flatness: ellipse.flatness,
+    position: "easting {answer.easting} m, northing {answer.northing} m",
+    annotation: annotation(answer.ellipse),
+    flatness: answer.ellipse.flatness,
   }
 }
 
@@ -52,12 +51,6 @@ pub fn Report.text(self) -> Text {
   proof first_line_starts(note, "note: the covariance is close to flat")
   proof first_line_starts(note, "note: the covariance is flat")
   "{position}\n{heading}\n{@annotation}\n{note}"
-}
-
-fn position_line(position: GridVector) -> Text {
-  easting = to_metres(position.east) else fail TooLarge {}
-  northing = to_metres(position.north) else fail TooLarge {}
-  "easting {easting} m, northing {northing} m"
 }
 
 // This is plain ASCII on one line, so that it survives any drawing program's fonts and text boxes.
