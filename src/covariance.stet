@@ -63,11 +63,13 @@ spec fn is_in_range(variance: Entry) -> Bool {
   variance.is_zero() or (not variance.is_negative and 1e-50 <= variance.magnitude <= 1e50)
 }
 
-pub table Invalid   | message: LogLine {
-  not_symmetric     | "the covariance isn't symmetric: its second and third entries differ"
-  negative_variance | "the covariance has a negative variance"
+pub table Invalid       | message: LogLine {
+  not_symmetric         | "the covariance isn't symmetric: its second and third entries differ"
+  negative_variance     | "the covariance has a negative variance"
   indefinite
     | "the covariance has a negative variance along some direction: its correlation is beyond 1 or -1"
+  negative_sigma        | "a sigma is negative"
+  correlation_too_large | "the correlation is beyond 1.00001 or -1.00001"
 }
 
 // A singular covariance has a correlation of exactly 1 or -1, even if that's because a variance is
@@ -117,6 +119,53 @@ pub fn Covariance.new(matrix: Matrix, unit: Unit) -> Covariance {
 
 spec fn is_diagonal(matrix: Matrix) -> Bool {
   matrix.lat_lon.is_zero() and matrix.lon_lat == matrix.lat_lon
+}
+
+// The errors as a receiver states them, in metres. With no correlation, they're independent.
+pub data Sigmas { north: Entry, east: Entry, correlation: Entry? }
+
+// These two sort sigmas for the claims, and don't share the code's limits.
+pub spec fn Sigmas.must_be_refused(self) -> Bool {
+  @north.is_negative or @east.is_negative or @strength() > 1.00001
+}
+
+spec fn Sigmas.strength(self) -> F64 {
+  if @correlation is some(r) { r.magnitude } else { 0.0 }
+}
+
+const max_correlation = Entry.read("1.00001") else panic("that's a number")
+
+pub fn Covariance.of_sigmas(sigmas: Sigmas) -> Covariance {
+  claim if sigmas.must_be_refused() { fails }
+  claim if not sigmas.must_be_refused() and sigmas.strength() < 1.00001 { succeeds }
+  claim if succeeds {
+    result.measure == :length
+      and result.latitude_sigma == sigmas.north.magnitude
+      and result.longitude_sigma == sigmas.east.magnitude
+  }
+
+  claim if succeeds {
+    if sigmas.north.is_zero() or sigmas.east.is_zero() or sigmas.strength() >= 1.0 {
+      result.is_singular()
+    } else {
+      sigmas.strength() >= 1.0 - 1e-14 or result.correlation.abs() == sigmas.strength()
+    }
+  }
+
+  if sigmas.north.is_negative or sigmas.east.is_negative { fail Invalid.negative_sigma }
+  var correlation = 0.0
+  if sigmas.correlation is some(typed) {
+    if typed.is_beyond(max_correlation) { fail Invalid.correlation_too_large }
+    strength = if typed.magnitude < 1.0 - float_tolerance { typed.magnitude } else { 1.0 }
+    correlation = if typed.is_negative { -strength } else { strength }
+  }
+
+  Covariance {
+    measure: :length,
+    latitude_sigma: sigmas.north.magnitude,
+    longitude_sigma: sigmas.east.magnitude,
+    correlation: if sigmas.north.is_zero() or sigmas.east.is_zero() { 1.0 } else { correlation },
+  }
 }
 
 pub fn Covariance.is_singular(self) -> Bool { @correlation.abs() == 1.0 }

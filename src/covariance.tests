@@ -79,3 +79,42 @@ test "the correlation doesn't depend on how large the variances are" (
 
   expect symmetric(lat_lat, 1.000011 * flat_entry, lon_lon) fails :indefinite
 }
+
+fn stated(north: Str, east: Str, correlation: Str? = none) -> Covariance {
+  Covariance.of_sigmas(Sigmas {
+    north: Entry.read(north) else panic("a sigma is a number"),
+    east: Entry.read(east) else panic("a sigma is a number"),
+    correlation: if correlation is some(text) { Entry.read(text) } else { none },
+  })
+}
+
+test "sigmas are the covariance that they stand for, in metres" {
+  expect stated("2", "3", "-0.5") == Covariance(matrix_of(4.0, -3.0, -3.0, 9.0), :metres)
+  expect stated("2", "3") == Covariance(matrix_of(4.0, 0.0, 0.0, 9.0), :metres)
+}
+
+test "a negative sigma is refused, however small" {
+  negative = each("-0.03", "-1e-999")
+  expect stated(negative, "1") fails :negative_sigma
+  expect stated("0", negative) fails :negative_sigma
+}
+
+test "a correlation from 1 up to 1.00001 is flat, and the least bit more is refused" {
+  (sign, flat) = each(("", 1.0), ("-", -1.0))
+  for size in ["0.9999999999999999", "1", "1.0000099999999999999999", "1.00001", "100001.0e-5"] {
+    expect stated("2", "3", "{sign}{size}").correlation == flat
+  }
+
+  for size in ["1.0000100000000000000001", "1.000011", "10.0001", "1e308"] {
+    expect stated("2", "3", "{sign}{size}") fails :correlation_too_large
+    expect stated("0", "3", "{sign}{size}") fails :correlation_too_large
+  }
+
+  expect not stated("2", "3", "{sign}0.99999999999999").is_singular()
+}
+
+test "a sigma of zero is flat whatever the correlation is, and a tiny one isn't" {
+  expect stated(each("0", "-0.0"), "1", each("0", "-0.5")).is_singular()
+  expect stated("1", "0").is_singular()
+  expect not stated("1", "1e-999").is_singular()
+}

@@ -1,4 +1,4 @@
-// An entry of the covariance, exactly as the surveyor typed it.
+// An entry of the covariance, a sigma or a correlation, exactly as the surveyor typed it.
 import decimal
 
 // The limit is that of `decimal.Written.significant`.
@@ -16,6 +16,14 @@ pub type Entry {
   claim if @is_zero() { @magnitude == 0.0 and not @is_negative }
 
 pub fn Entry.is_zero(self) -> Bool { @digits.is_empty() }
+
+// Whether it's farther from zero than the limit is. The digits decide where the floats can't.
+pub fn Entry.is_beyond(self, limit: Entry) -> Bool {
+  require limit.magnitude > 0.0
+
+  if @magnitude != limit.magnitude { return @magnitude > limit.magnitude }
+  (@exponent + @digits.size, @digits[..]) > (limit.exponent + limit.digits.size, limit.digits[..])
+}
 
 // A float loses the digits of a variance below about 1e-308. This is how many places its root has
 // to be shifted to come near 1, or 0 if a float holds the variance as it is.
