@@ -1,0 +1,39 @@
+// Splits a file, as a spreadsheet saves it, into rows of cells.
+import csv
+
+// The line is the one on which the row starts, counting from 1.
+pub data Row { line: Int, content: Content }
+pub type Content = cells(List<Text>) | unreadable(csv.ErrorKind)
+
+// Leaves out the rows that are empty, and the spaces around each value.
+pub fn rows(file: [u8]) -> List<Row> {
+  var found = List<Row>()
+  var reader = csv.line_reader_with(csv.Options {
+    leniency: csv.Leniency { trim_around_quotes: true },
+    max_row_bytes: Size.max_items(),
+  })
+
+  for line in file.split_inclusive('\n') {
+    match reader.add_line(line) {
+      :need_input => {}
+      :row => {
+        cells: List<Text> = reader.row.map(cell => copy cell.trim_chars(" "))
+        if cells.any(cell => not cell.is_empty()) {
+          found.push(Row { line: reader.line, content: :cells(cells) })
+        }
+      }
+      :invalid(kind) => {
+        found.push(Row { line: reader.line, content: :unreadable(kind) })
+
+        // Past a stray quote there's no telling where a row starts.
+        if kind is :bare_quote | :text_after_quote { return found }
+      }
+    }
+  }
+
+  if reader.end() is :invalid(kind) {
+    found.push(Row { line: reader.line, content: :unreadable(kind) })
+  }
+
+  found
+}
