@@ -1,0 +1,71 @@
+// Finds the columns that a file's first row names.
+pub type Column =
+  | name
+  | latitude
+  | longitude
+  | lat_lat
+  | lat_lon
+  | lon_lat
+  | lon_lon
+  | sigma_north
+  | sigma_east
+  | correlation
+
+// The two sets of columns in which a file may state its errors.
+pub type ErrorColumns = covariance | sigmas
+
+table Column.set(self) -> ErrorColumns? {
+  :name or :latitude or :longitude             => none
+  :lat_lat or :lat_lon or :lon_lat or :lon_lon => :covariance
+  :sigma_north or :sigma_east or :correlation  => :sigmas
+}
+
+// The titles are in lower case, and include those of the columns that are ignored.
+pub type Header { pub readonly titles: List<Text>, pub readonly errors: ErrorColumns }
+
+pub type HeaderFault = lacks(Column) | repeats(Column) | mixes(List<Column>) | lacks_errors
+pub data BadHeader { faults: List<HeaderFault> }
+
+pub fn Header.new(cells: [Text]) -> Header {
+  titles = cells.map(cell => cell.lower_ascii())
+  given = Column.all.filter(column => column.set() is not none and titles.has(column.name))
+  sets = ErrorColumns.all.filter(set => given.any(column => column.set() == set))
+
+  var faults = List<HeaderFault>()
+  for column in Column.all {
+    count = titles.count(title => title == column.name)
+    is_needed = if column.set() is some(set) {
+      sets == [set] and column != :correlation
+    } else {
+      true
+    }
+
+    if count == 0 and is_needed { faults.push(:lacks(column)) }
+    if count > 1 { faults.push(:repeats(column)) }
+  }
+
+  match sets[..] {
+    [errors] => if faults.is_empty() { return Header { titles, errors } }
+    [] => faults.push(:lacks_errors)
+    else => faults.push(:mixes(given))
+  }
+
+  fail BadHeader { faults }
+}
+
+// Returns none if the file has no such column.
+pub fn Header.cell(self, cells: [Text], column: Column) -> Str? {
+  require cells.size == @titles.size
+
+  cells[try @titles.find(column.name)]
+}
+
+pub fn HeaderFault.message(self) -> LogLine {
+  match self {
+    :lacks(column) => "the header lacks the column {column.name}"
+    :repeats(column) => "the header repeats the column {column.name}"
+    :mixes(columns) => "the header mixes columns of a covariance and of sigmas: {columns.map(column => column.name).join(", ")}"
+    :lacks_errors =>
+      "the header lacks either lat_lat, lat_lon, lon_lat and lon_lon, or sigma_north and sigma_east"
+  }
+}
