@@ -1,4 +1,6 @@
 // Finds the columns that a file's first row names.
+import system
+
 pub type Column =
   | name
   | latitude
@@ -64,7 +66,10 @@ pub fn HeaderFault.message(self) -> LogLine {
   match self {
     :lacks(column) => "the header lacks the column {column.name}"
     :repeats(column) => "the header repeats the column {column.name}"
-    :mixes(columns) => "the header mixes columns of a covariance and of sigmas: {columns.map(column => column.name).join(", ")}"
+    :mixes(columns) => {
+      names = system.unquoted_line(columns.map(column => column.name).join(", "))
+      "the header mixes columns of a covariance and of sigmas: {names}"
+    }
     :lacks_errors =>
       "the header lacks either lat_lat, lat_lon, lon_lat and lon_lon, or sigma_north and sigma_east"
   }

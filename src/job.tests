@@ -1,0 +1,65 @@
+const zone_31 = Projection { central_meridian: 3.0, scale: 0.9996, false_easting: 5e5 }
+const with_sigmas = "name,latitude,longitude,sigma_north,sigma_east\n"
+
+fn complaints(file: [u8]) -> List<Text> {
+  _ = points_in(file, :degrees, zone_31) catch e {
+    return e.messages().map(message => message.unquoted())
+  }
+
+  []
+}
+
+test "points keep their order, and names may repeat" {
+  points = points_in("\n,,\n{with_sigmas}B,52,5,3,3\nA,52,3,1,1\nB,52,5,3,3\n", :degrees, zone_31)
+  expect points.map(point => "{point.name} {point.answer.ellipse.semi_major}")
+    == ["B 2.9995", "A 0.9996", "B 2.9995"]
+}
+
+test "every bad row is reported, with its line and its reason" {
+  rows = [
+    "A,52,5,1,1",
+    "\"two\nlines\",52,5,1,1",
+    "",
+    "B,52,5,-1,1",
+    "C,0,93,1,1",
+    "D,52,5,1e15,1",
+    "E,52,5,1",
+    "F,52,5,1,1",
+    "G,52,5,1,1 m",
+    "\"H,52,5,1,1",
+    "I,52,5,1,1",
+  ]
+  expect complaints(with_sigmas + rows.join("\n")) == [
+    "line 3: the name holds a control character, such as a line break",
+    "line 6: a sigma is negative",
+    "line 7: the fix is more than 60 degrees of arc from the central meridian",
+    "line 8: the ellipse or the grid position is too large to write down",
+    "line 9: the number of cells is 4, but the header's is 5",
+    "line 11: sigma_east has to be a number, such as 0.5 or 1e-8",
+    "line 12: a quote isn't closed",
+  ]
+}
+
+test "a file with no points is refused" {
+  expect complaints(each("", "\u{feff}\r\n", with_sigmas, "{with_sigmas},,,,\n\n"))
+    == ["the file has no points"]
+}
+
+test "a header's faults are all reported, and the rows aren't looked at" {
+  expect complaints("name,Name,latitude,lat_lat,sigma_east\nA\n") == [
+    "the header repeats the column name",
+    "the header lacks the column longitude",
+    "the header mixes columns of a covariance and of sigmas: lat_lat, sigma_east",
+  ]
+  expect complaints(concat(["\n", [u8(0xff), 0xfe], with_sigmas, "A\n"]))
+    == ["line 2: the data isn't valid UTF-8"]
+}
+
+test "any bytes give points or a complaint" (tail: List<u8>) {
+  points = points_in(concat([with_sigmas, tail]), :degrees, zone_31) catch e {
+    expect not e.messages().is_empty()
+    return
+  }
+
+  expect not points.is_empty()
+}
