@@ -55,11 +55,11 @@ test "a header's faults are all reported, and the rows aren't looked at" {
     == ["line 2: the data isn't valid UTF-8"]
 }
 
-test "any bytes give points or a complaint" (tail: List<u8>) {
-  points = points_in(concat([with_sigmas, tail]), :degrees, zone_31) catch e {
+test "whatever follows a good row, the file gets its points or a complaint" (tail: List<u8>) {
+  points = points_in(concat([with_sigmas, "A,52,5,1,1", tail]), :degrees, zone_31) catch e {
     expect not e.messages().is_empty()
     return
   }
 
-  expect not points.is_empty()
+  expect points[0].name == "A"
 }
