@@ -54,7 +54,7 @@ pub fn Report.text(self) -> Text {
 }
 
 // This is plain ASCII on one line, so that it survives any drawing program's fonts and text boxes.
-fn annotation(ellipse: Ellipse) -> Text {
+pub fn annotation(ellipse: Ellipse) -> Text {
   claim not result.has('\n')
   claim read_back(result) == (ellipse.semi_major, ellipse.semi_minor, ellipse.orientation)
 
