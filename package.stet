@@ -1,7 +1,6 @@
 stet 55 sha384:26ddffcae810c9e652173bd82c143449b901fbec22662ef3d37be99e9c436ea6b13803723d2f2c6d0cbd96cded67af8a
 
-// The program opens no file, and starts only a clipboard program. Starting one needs a `may read`
-// line, so that names a place with nothing in it.
+// The program opens only the file of points, and starts only a clipboard program.
 limits src/main.stet
-  may read /dev/null
+  may read $--points
   may run pbcopy *, wl-copy *, xclip *, xsel *

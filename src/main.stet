@@ -5,26 +5,37 @@ import ./answer { Answer, NoAnswer }
 import ./covariance { Covariance, Invalid, Matrix, Unit }
 import ./ellipse { propagate }
 import ./entry { Entry }
+import ./job
+import ./job_report
 import ./projection { Fix, Latitude, Longitude, Projection, Scale }
 import ./report { Report }
 
-// Gives a fix's error ellipse on a transverse Mercator grid of WGS 84, and copies it.
+// Gives the error ellipse of a fix, or of each point in a file, on a transverse Mercator grid of
+// WGS 84, and copies it. A file's columns are name, latitude, longitude, and either lat_lat,
+// lat_lon, lon_lat and lon_lon, or sigma_north, sigma_east (in metres) and perhaps correlation.
 data Options {
-  latitude: Latitude,                        // of the fix, in degrees north
-  longitude: Longitude,                      // of the fix, in degrees east
-  covariance: (Entry, Entry, Entry, Entry),  // row by row, with latitude or north first
-  unit: Unit = :degrees,                     // the covariance is in the square of this
-  central_meridian: Longitude,               // in degrees east
-  scale: Scale,                              // on the central meridian, such as 0.9996
-  false_easting: F64 = 0.0,                  // in metres
-  false_northing: F64 = 0.0,                 // in metres
-  no_copy: Bool,                             // leave the clipboard alone
+  latitude: Latitude?,                        // of the fix, in degrees north
+  longitude: Longitude?,                      // of the fix, in degrees east
+  covariance: (Entry, Entry, Entry, Entry)?,  // row by row, with latitude or north first
+  points: cli.FileOrDash?,                    // a CSV file, in place of the fix and its covariance
+  unit: Unit = :degrees,                      // the covariance is in the square of this
+  central_meridian: Longitude,                // in degrees east
+  scale: Scale,                               // on the central meridian, such as 0.9996
+  false_easting: F64 = 0.0,                   // in metres
+  false_northing: F64 = 0.0,                  // in metres
+  no_copy: Bool,                              // leave the clipboard alone
 }
+  where points is none or (latitude is none and longitude is none and covariance is none),
+    "--points can't be given with a fix or with --covariance",
+    points is not none or covariance is not none, "--covariance is needed",
+    points is not none or (latitude is not none and longitude is not none),
+    "too few arguments for LATITUDE LONGITUDE: expected 2"
 
 Options is cli.Cli {
   latitude as "LATITUDE",
   longitude as "LONGITUDE",
   covariance as "--covariance LAT_LAT LAT_LON LON_LAT LON_LON",
+  points as "--points FILE",
   unit as "--unit",
   central_meridian as "--central-meridian DEGREES",
   scale as "--scale FACTOR",
@@ -46,13 +57,9 @@ fn Options.grid(self) -> Projection {
 }
 
 // The matrix that the user typed. The claims read it apart from `work_out`, to catch a slip there.
-spec fn Options.typed_matrix(self) -> Matrix {
-  Matrix {
-    lat_lat: @covariance.0,
-    lat_lon: @covariance.1,
-    lon_lat: @covariance.2,
-    lon_lon: @covariance.3,
-  }
+spec fn Options.typed_matrix(self) -> Matrix? {
+  entries = try @covariance
+  Matrix { lat_lat: entries.0, lat_lon: entries.1, lon_lat: entries.2, lon_lon: entries.3 }
 }
 
 // Whether the projection refused the fix, or gave enormous numbers. Its claims say when it may.
@@ -61,46 +68,69 @@ spec fn is_off_the_grid() -> Bool {
 }
 
 fn work_out(options: Options) -> Report {
-  claim if options.typed_matrix().must_be_refused() { fails Invalid }
-  claim if options.typed_matrix().is_ordinary() { succeeds or is_off_the_grid() }
+  require options.points is none
+  claim if options.typed_matrix() is some(matrix) and matrix.must_be_refused() { fails Invalid }
+  claim if options.typed_matrix() is some(matrix) and matrix.is_ordinary() {
+    succeeds or is_off_the_grid()
+  }
 
-  (lat_lat, lat_lon, lon_lat, lon_lon) = options.covariance
+  (some(latitude), some(longitude), some((lat_lat, lat_lon, lon_lat, lon_lon))) = (
+    options.latitude,
+    options.longitude,
+    options.covariance,
+  ) else panic("without --points, there's a fix and a covariance")
   uncertainty = Covariance(Matrix { lat_lat, lat_lon, lon_lat, lon_lon }, options.unit)
-  fix = Fix { latitude: options.latitude, longitude: options.longitude }
-  Report(Answer(options.grid(), fix, uncertainty))
+  Report(Answer(options.grid(), Fix { latitude, longitude }, uncertainty))
 }
 
-fn stop(exit_code: u8, message: LogLine) -> u8 { io.report(exit_code, "error-ellipse: {message}") }
+fn complain(message: LogLine) { Log.line("error-ellipse: {message}") }
 
-// The output gives the ellipse that was worked out, and says if it's flat or close to flat.
+fn stop(exit_code: u8, message: LogLine) -> u8 {
+  complain(message)
+  exit_code
+}
+
+spec fn is_single_fix() -> Bool {
+  every cli.read<Options>(_, _, _, _, _) returned options { options.points is none }
+}
+
+// A fix's output gives the ellipse that was worked out, and says if it's flat or close to flat.
 claim before io.write_stdout(printed) {
-  last propagate returned ellipse
-    and report.tells_flatness(printed, ellipse.flatness)
-    and report.ellipse_line(printed)?.utf8() is some(line)
-    and report.read_back(line) == (ellipse.semi_major, ellipse.semi_minor, ellipse.orientation)
+  if is_single_fix() {
+    last propagate returned ellipse
+      and report.tells_flatness(printed, ellipse.flatness)
+      and report.ellipse_line(printed)?.utf8() is some(line)
+      and report.read_back(line) == (ellipse.semi_major, ellipse.semi_minor, ellipse.orientation)
+  }
 }
 
 // That ellipse is flat if the user's covariance is singular, and not if it's short of that.
 claim before io.write_stdout(_) {
   every cli.read<Options>(_, _, _, _, _) returned options {
-    last propagate returned ellipse
-      and if options.typed_matrix().is_flat() {
-        ellipse.flatness == :flat and ellipse.semi_minor == 0
-      } else {
-        ellipse.flatness != :flat or not options.typed_matrix().is_short_of_flat()
-      }
+    if options.typed_matrix() is some(matrix) {
+      last propagate returned ellipse
+        and if matrix.is_flat() {
+          ellipse.flatness == :flat and ellipse.semi_minor == 0
+        } else {
+          ellipse.flatness != :flat or not matrix.is_short_of_flat()
+        }
+    }
   }
 }
 
 // What's copied is the whole line on which the ellipse has been printed, letter for letter.
 claim before user.any_copy(copied) {
-  io.printed() is some(printed) and report.ellipse_line(printed) == copied.bytes
+  if is_single_fix() {
+    io.printed() is some(printed) and report.ellipse_line(printed) == copied.bytes
+  }
 }
 
 // It reads back as exactly the ellipse that was worked out.
 claim before user.any_copy(copied) {
-  last propagate returned ellipse
-    and report.read_back(copied) == (ellipse.semi_major, ellipse.semi_minor, ellipse.orientation)
+  if is_single_fix() {
+    last propagate returned ellipse
+      and report.read_back(copied) == (ellipse.semi_major, ellipse.semi_minor, ellipse.orientation)
+  }
 }
 
 // The claims here see every way to print and to copy. `cli` only prints the help.
@@ -113,7 +143,7 @@ fn main() -> u8 {
 
   // What can't be a covariance is refused, with nothing printed and nothing copied.
   claim every cli.read<Options>(_, _, _, _, _) returned options {
-    if options.typed_matrix().must_be_refused() {
+    if options.typed_matrix() is some(matrix) and matrix.must_be_refused() {
       result == 1 and io.write_stdout never called and user.any_copy never called
     }
   }
@@ -123,11 +153,13 @@ fn main() -> u8 {
     io.write_stdout never called and user.any_copy never called
   }
 
-  claim before io.write_stdout(_) { work_out returned _ }
+  claim before io.write_stdout(_) { work_out returned _ or job.points_in returned _ }
 
   // A valid covariance gets its ellipse, flat or not.
   claim after cli.read<Options>(_, _, _, _, _) returned options {
-    not options.typed_matrix().is_ordinary() or is_off_the_grid() or io.write_stdout called
+    if options.typed_matrix() is some(matrix) and matrix.is_ordinary() {
+      is_off_the_grid() or io.write_stdout called
+    }
   }
 
   // Once the ellipse is printed, the copy is tried, unless --no-copy ruled that out.
@@ -148,21 +180,34 @@ fn main() -> u8 {
     return cli.report(e)
   }
 
-  answer = work_out(options) catch e {
-    return stop(exit_refused, match e {
-      Invalid(reason) => reason.message
-      NoAnswer(reason) => reason.message
-    })
+  (printed, copied) = if options.points is some(file) {
+    contents = io.reader_or_stdin(file.path()).read_all() catch e {
+      return stop(exit_refused, "the file can't be read: {e}")
+    }
+
+    points = job.points_in(contents, options.unit, options.grid()) catch refusal {
+      for message in refusal.messages() { complain(message) }
+      return exit_refused
+    }
+
+    (job_report.printed(points), job_report.copied(points))
+  } else {
+    answer = work_out(options) catch e {
+      return stop(exit_refused, match e {
+        Invalid(reason) => reason.message
+        NoAnswer(reason) => reason.message
+      })
+    }
+
+    (answer.text(), answer.annotation)
   }
 
-  io.write_stdout(answer.text()) catch e {
-    return stop(exit_output_lost, "the output was lost: {e}")
-  }
+  io.write_stdout(printed) catch e { return stop(exit_output_lost, "the output was lost: {e}") }
 
   if options.no_copy { return 0 }
 
   // The clipboard may still hold the last fix's ellipse, so a failure here has to be noticed.
-  if not user.any_copy(answer.annotation) {
+  if not user.any_copy(copied) {
     return stop(
       exit_not_copied,
       "nothing was copied: that needs a desktop, and on Linux wl-copy, xclip or xsel (see --no-copy)",

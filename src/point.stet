@@ -23,7 +23,8 @@ pub fn BadCells.message(self) -> LogLine {
       "the number of cells is {found}, but the header's is {expected}"
     :empty_name => "the name is empty"
     :control_in_name => "the name holds a control character, such as a line break"
-    :not_a_number(column) => "{system.unquoted_line(column.name)} has to be a number, such as 0.5 or 1e-8"
+    :not_a_number(column) =>
+      "{system.unquoted_line(column.name)} has to be a number, such as 0.5 or 1e-8"
     :latitude_out_of_range => "latitude has to be from -90 to 90 degrees"
     :longitude_out_of_range => "longitude has to be from -360 to 360 degrees"
   }
