@@ -1,0 +1,61 @@
+#!/bin/sh
+# Runs a job of 100,000 points through the built program, $PROGRAM, with stand-ins for the clipboard
+# programs as in run.sh.
+set -eu
+
+mkdir stand-ins
+for name in pbcopy wl-copy xclip xsel; do
+  printf '#!/bin/sh\ncat >> "%s/clipboard"\n' "$PWD" > "stand-ins/$name"
+  chmod +x "stand-ins/$name"
+done
+export PATH="$PWD/stand-ins:$PATH" DISPLAY=:0 LC_ALL=C
+
+# Runs the job in the file that follows the expected exit code.
+expect_exit() {
+  code=0
+  "$PROGRAM" --points "$2" --central-meridian 3 --scale 0.9996 --false-easting 500000 \
+    > out 2> err || code=$?
+  if [ "$code" != "$1" ]; then
+    echo "$2: expected exit code $1, but got $code: $(head -3 err)"
+    exit 1
+  fi
+}
+
+awk 'BEGIN {
+  print "name,latitude,longitude,sigma_north,sigma_east,correlation"
+  for (i = 1; i < 100000; i++) printf "P%d,%.4f,%.2f,0.0%d,0.02,0.3\n", i, i / 1250, i % 600 / 100, i
+  print "P100000,52,5,0.03,0.04,-0.6"
+}' > job.csv
+sed 's/,0\.02,0\.3$/,-0.02,0.3/' job.csv > bad.csv
+
+started=$(date +%s)
+expect_exit 0 job.csv
+cut -d, -f1 job.csv > names
+cut -d, -f1 out | cmp - names
+[ "$(tail -1 out)" = P100000,637294.3659,5762926.8129,0.0453,0.0212,120.46, ]
+awk -F, 'NR > 1 {
+  printf "%s%s: semi-major %s m, semi-minor %s m, orientation %s deg", between, $1, $4, $5, $6
+  between = "\n"
+}' out > annotations
+cmp annotations clipboard
+
+# All but the last of these rows are bad, and none of their reports is dropped.
+cat bad.csv | expect_exit 1 -
+[ ! -s out ]
+awk 'BEGIN { for (i = 2; i <= 100000; i++) print "error-ellipse: line " i ": a sigma is negative" }' \
+  | cmp - err
+[ $(($(date +%s) - started)) -lt 60 ]
+
+for unreadable in missing.csv stand-ins; do
+  expect_exit 1 $unreadable
+  grep -qF "the file can't be read" err
+done
+
+# A Mac has no /dev/full.
+if [ -c /dev/full ]; then
+  ln -sf /dev/full out
+  expect_exit 3 job.csv
+fi
+
+# Only the first run copied anything.
+cmp annotations clipboard
