@@ -10,7 +10,14 @@ pub table NoAnswer | message: LogLine {
   too_large        | "the ellipse or the grid position is too large to write down"
 }
 
+// Whether the projection refused the fix, or gave enormous numbers. Its claims say when it may.
+pub spec fn is_off_the_grid() -> Bool {
+  Projection.project failed _ or any Projection.project returned fix { not fix.is_moderate() }
+}
+
 pub fn Answer.new(grid: Projection, fix: Fix, covariance: Covariance) -> Answer {
+  claim if covariance.is_moderate() { succeeds or is_off_the_grid() }
+
   projected = grid.project(fix) catch TooFarFromMeridian(_) { fail NoAnswer.too_far }
   jacobian = match covariance.measure {
     :angle => projected.jacobian

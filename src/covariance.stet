@@ -126,18 +126,19 @@ pub data Sigmas { north: Entry, east: Entry, correlation: Entry? }
 
 // These two sort sigmas for the claims, and don't share the code's limits.
 pub spec fn Sigmas.must_be_refused(self) -> Bool {
-  @north.is_negative or @east.is_negative or @strength() > 1.00001
+  @north.is_negative or @east.is_negative or @typed_correlation().abs() > 1.00001
 }
 
-spec fn Sigmas.strength(self) -> F64 {
-  if @correlation is some(r) { r.magnitude } else { 0.0 }
+spec fn Sigmas.typed_correlation(self) -> F64 {
+  typed = @correlation else return 0.0
+  if typed.is_negative { -typed.magnitude } else { typed.magnitude }
 }
 
 const max_correlation = Entry.read("1.00001") else panic("that's a number")
 
 pub fn Covariance.of_sigmas(sigmas: Sigmas) -> Covariance {
   claim if sigmas.must_be_refused() { fails }
-  claim if not sigmas.must_be_refused() and sigmas.strength() < 1.00001 { succeeds }
+  claim if not sigmas.must_be_refused() and sigmas.typed_correlation().abs() < 1.00001 { succeeds }
   claim if succeeds {
     result.measure == :length
       and result.latitude_sigma == sigmas.north.magnitude
@@ -145,10 +146,11 @@ pub fn Covariance.of_sigmas(sigmas: Sigmas) -> Covariance {
   }
 
   claim if succeeds {
-    if sigmas.north.is_zero() or sigmas.east.is_zero() or sigmas.strength() >= 1.0 {
+    if sigmas.north.is_zero() or sigmas.east.is_zero() or sigmas.typed_correlation().abs() >= 1.0 {
       result.is_singular()
     } else {
-      sigmas.strength() >= 1.0 - 1e-14 or result.correlation.abs() == sigmas.strength()
+      sigmas.typed_correlation().abs() >= 1.0 - 1e-14
+        or result.correlation == sigmas.typed_correlation()
     }
   }
 

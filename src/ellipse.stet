@@ -89,13 +89,26 @@ pub fn propagate(covariance: Covariance, jacobian: Jacobian) -> Ellipse {
 // An ellipse before it's rounded. The direction is in radians, clockwise from grid north.
 data Axes { semi_major: F64, semi_minor: F64, direction: F64 }
 
-// A sigma of up to 2 arcseconds, or about 60 m, at a scale near 1. The prover can only bound the
+// A sigma of up to 2 arcseconds, or of up to 60 m, at a scale near 1. The prover can only bound the
 // rounding in the axes by a fixed amount, so it needs a limit.
 spec fn is_survey_sized(covariance: Covariance, jacobian: Jacobian) -> Bool {
-  covariance.latitude_sigma.abs() <= 1e-5
-    and covariance.longitude_sigma.abs() <= 1e-5
-    and jacobian.per_latitude.is_within(2e7)
-    and jacobian.per_longitude.is_within(2e7)
+  is_sized_in_radians(covariance, jacobian) or is_sized_in_metres(covariance, jacobian)
+}
+
+// The prover follows rounding through one range of sizes at a time.
+spec fn is_sized_in_radians(covariance: Covariance, jacobian: Jacobian) -> Bool {
+  is_within(covariance, 1e-5, jacobian, 2e7)
+}
+
+spec fn is_sized_in_metres(covariance: Covariance, jacobian: Jacobian) -> Bool {
+  is_within(covariance, 60.0, jacobian, 3.0)
+}
+
+spec fn is_within(covariance: Covariance, sigma: F64, jacobian: Jacobian, rate: F64) -> Bool {
+  covariance.latitude_sigma.abs() <= sigma
+    and covariance.longitude_sigma.abs() <= sigma
+    and jacobian.per_latitude.is_within(rate)
+    and jacobian.per_longitude.is_within(rate)
 }
 
 // The squares of the semi-axes are the eigenvalues of the projected covariance, J C Jᵀ. So they add
@@ -136,6 +149,12 @@ fn principal_axes(covariance: Covariance, jacobian: Jacobian) -> Axes {
       projected_trace(covariance, jacobian),
       2e-9,
     )
+  } by {
+    if is_sized_in_radians(covariance, jacobian) {
+      squares_add_up_in_radians(covariance, jacobian)
+    } else {
+      squares_add_up_in_metres(covariance, jacobian)
+    }
   }
 
   claim if is_survey_sized(covariance, jacobian) {
@@ -167,6 +186,7 @@ fn principal_axes(covariance: Covariance, jacobian: Jacobian) -> Axes {
 
 // Returns none if the length isn't finite, or is too large to be a Metres.
 pub fn to_metres(length: F64) -> Metres? {
+  claim if length.abs() <= 9e14 { result is not none }
   claim if result is some(rounded) and length.abs() <= 1e8 { is_rounded(rounded, length) }
 
   Metres.units(try (length * 1e4).round().to_int())

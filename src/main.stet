@@ -1,7 +1,7 @@
 import cli
 import io
 import user
-import ./answer { Answer, NoAnswer }
+import ./answer { Answer, NoAnswer, is_off_the_grid }
 import ./covariance { Covariance, Invalid, Matrix, Unit }
 import ./ellipse { propagate }
 import ./entry { Entry }
@@ -60,11 +60,6 @@ fn Options.grid(self) -> Projection {
 spec fn Options.typed_matrix(self) -> Matrix? {
   entries = try @covariance
   Matrix { lat_lat: entries.0, lat_lon: entries.1, lon_lat: entries.2, lon_lon: entries.3 }
-}
-
-// Whether the projection refused the fix, or gave enormous numbers. Its claims say when it may.
-spec fn is_off_the_grid() -> Bool {
-  Projection.project failed _ or any Projection.project returned fix { not fix.is_moderate() }
 }
 
 fn work_out(options: Options) -> Report {

@@ -1,4 +1,4 @@
-// Lemmas on the product of an ellipse's semi-axes.
+// Lemmas on the product of an ellipse's semi-axes, and on the sum of their squares.
 part of ellipse
 
 // The area of the parallelogram with these sides.
@@ -24,7 +24,12 @@ proof fn axes_multiply(covariance: Covariance, jacobian: Jacobian) {
   second = jacobian.apply(0.0, covariance.longitude_sigma * independent)
   claim axes_product(first, second).is_near(projected_determinant_root(covariance, jacobian), 2e-9)
 
-  shear_keeps_area(covariance, jacobian, independent)
+  if is_sized_in_radians(covariance, jacobian) {
+    shear_keeps_area_in_radians(covariance, jacobian, independent)
+  } else {
+    shear_keeps_area_in_metres(covariance, jacobian, independent)
+  }
+
   product_is_area(first, second)
   errors_add_up(
     axes_product(first, second),
@@ -39,19 +44,53 @@ proof fn product_is_area(first: GridVector, second: GridVector) {
   claim 0.0 <= area(first, second) <= 1e6
 }
 
-proof fn shear_keeps_area(covariance: Covariance, jacobian: Jacobian, independent: F64) {
-  require is_survey_sized(covariance, jacobian), 0.0 <= independent <= 1.01
-
+spec fn keeps_area(covariance: Covariance, jacobian: Jacobian, independent: F64) -> Bool {
   first =
     jacobian.apply(covariance.latitude_sigma, covariance.longitude_sigma * covariance.correlation)
   second = jacobian.apply(0.0, covariance.longitude_sigma * independent)
   steps = sigma_steps(covariance, jacobian)
-  claim first.is_within(401.0) and second.is_within(203.0)
-  claim area(first, second)
-    .is_near((steps.0 * steps.3 - steps.1 * steps.2).abs() * independent, 5e-10)
+  first.is_within(401.0)
+    and second.is_within(203.0)
+    and area(first, second)
+      .is_near((steps.0 * steps.3 - steps.1 * steps.2).abs() * independent, 5e-10)
+}
+
+proof fn shear_keeps_area_in_radians(covariance: Covariance, jacobian: Jacobian, independent: F64) {
+  require is_sized_in_radians(covariance, jacobian), 0.0 <= independent <= 1.01
+  claim keeps_area(covariance, jacobian, independent)
+}
+
+proof fn shear_keeps_area_in_metres(covariance: Covariance, jacobian: Jacobian, independent: F64) {
+  require is_sized_in_metres(covariance, jacobian), 0.0 <= independent <= 1.01
+  claim keeps_area(covariance, jacobian, independent)
 }
 
 proof fn errors_add_up(x: F64, y: F64, z: F64) {
   require 0.0 <= y <= 1e6, x.is_near(y, 1e-9), y.is_near(z, 5e-10)
   claim x.is_near(z, 2e-9)
+}
+
+// What the squares of the semi-axes add up to.
+spec fn axes_squares(covariance: Covariance, jacobian: Jacobian) -> F64 {
+  correlation = covariance.correlation
+  independent = ((1.0 - correlation) * (1.0 + correlation)).sqrt()
+  first = jacobian.apply(covariance.latitude_sigma, covariance.longitude_sigma * correlation)
+  second = jacobian.apply(0.0, covariance.longitude_sigma * independent)
+  clockwise =
+    GridVector { east: first.east - second.north, north: first.north + second.east }.length()
+  counterclockwise =
+    GridVector { east: first.east + second.north, north: first.north - second.east }.length()
+  major = (clockwise + counterclockwise) / 2.0
+  minor = (clockwise - counterclockwise).abs() / 2.0
+  major * major + minor * minor
+}
+
+proof fn squares_add_up_in_radians(covariance: Covariance, jacobian: Jacobian) {
+  require is_sized_in_radians(covariance, jacobian)
+  claim axes_squares(covariance, jacobian).is_near(projected_trace(covariance, jacobian), 2e-9)
+}
+
+proof fn squares_add_up_in_metres(covariance: Covariance, jacobian: Jacobian) {
+  require is_sized_in_metres(covariance, jacobian)
+  claim axes_squares(covariance, jacobian).is_near(projected_trace(covariance, jacobian), 2e-9)
 }
