@@ -24,11 +24,21 @@ table Column.set(self) -> ErrorColumns? {
 
 // The titles are in lower case, and include those of the columns that are ignored.
 pub type Header { pub readonly titles: List<Text>, pub readonly errors: ErrorColumns }
+  claim every column: Column {
+    count = @titles.count(title => title == column.name)
+    if column.set() is some(set) and set != @errors {
+      count == 0
+    } else {
+      count == 1 or (count == 0 and column == :correlation)
+    }
+  }
 
 pub type HeaderFault = lacks(Column) | repeats(Column) | mixes(List<Column>) | lacks_errors
 pub data BadHeader { faults: List<HeaderFault> }
 
 pub fn Header.new(cells: [Text]) -> Header {
+  claim if succeeds { result.titles == cells.map(cell => cell.lower_ascii()) }
+
   titles = cells.map(cell => cell.lower_ascii())
   given = Column.all.filter(column => column.set() is not none and titles.has(column.name))
   sets = ErrorColumns.all.filter(set => given.any(column => column.set() == set))
@@ -58,6 +68,10 @@ pub fn Header.new(cells: [Text]) -> Header {
 // Returns none if the file has no such column.
 pub fn Header.cell(self, cells: [Text], column: Column) -> Str? {
   require cells.size == @titles.size
+  claim (result is none) == not @titles.has(column.name)
+  claim if result is some(cell) {
+    any at in 0..cells.size { @titles[at] == column.name and cells[at] == cell }
+  }
 
   cells[try @titles.find(column.name)]
 }

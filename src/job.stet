@@ -16,7 +16,30 @@ pub type RowFault =
 pub data BadRow { line: Int, fault: RowFault }
 pub type Refusal = no_points | bad_header(List<HeaderFault>) | bad_rows(List<BadRow>)
 
+// Whether each row gives the point in the same place, on its own.
+spec fn are_points_of(
+  points: [Point],
+  header: Header,
+  rows: [Row],
+  unit: Unit,
+  grid: Projection,
+) -> Bool {
+  points.size == rows.size and every at in 0..rows.size {
+    outcome(header, rows[at], unit, grid) is :good(point) and point == points[at]
+  }
+}
+
 pub fn points_in(file: [u8], unit: Unit, grid: Projection) -> List<Point> {
+  claim if succeeds {
+    rows = sheet.rows(file)
+    rows.size > 1 and are_points_of(result, header_of(rows[0]), rows[1..], unit, grid)
+  }
+
+  claim if sheet.rows(file) returns rows and rows.size > 1 and header_of(rows[0]) returns header {
+    lines = bad_lines(header, rows[1..], unit, grid)
+    if fails refusal { reports_lines(refusal, lines) and lines.size > 0 } else { lines.size == 0 }
+  }
+
   rows = sheet.rows(file)
   header = header_of(rows.first() else fail Refusal.no_points)
   if rows.size == 1 { fail Refusal.no_points }
@@ -31,9 +54,24 @@ fn header_of(row: Row) -> Header {
   }
 }
 
+spec fn bad_lines(header: Header, rows: [Row], unit: Unit, grid: Projection) -> [Int] {
+  rows.filter(row => outcome(header, row, unit, grid) is :bad(_)).map(row => row.line)
+}
+
+spec fn reports_lines(refusal: Refusal, lines: [Int]) -> Bool {
+  refusal is :bad_rows(reported) and reported.map(row => row.line) == lines
+}
+
 fn work_out_rows(header: Header, rows: [Row], unit: Unit, grid: Projection) -> List<Point> {
+  claim if succeeds { are_points_of(result, header, rows, unit, grid) }
+  claim fails == (bad_lines(header, rows, unit, grid).size > 0)
+  claim if fails refusal { reports_lines(refusal, bad_lines(header, rows, unit, grid)) }
+
   var points = List<Point>(), bad_rows = List<BadRow>()
-  for row in rows {
+  for at, row in rows {
+    invariant if bad_rows.is_empty() { are_points_of(points, header, rows[..at], unit, grid) }
+    invariant bad_rows.map(bad => bad.line) == bad_lines(header, rows[..at], unit, grid)
+
     match outcome(header, row, unit, grid) {
       :good(point) => points.push(point)
       :bad(fault) => bad_rows.push(BadRow { line: row.line, fault })
@@ -47,6 +85,12 @@ fn work_out_rows(header: Header, rows: [Row], unit: Unit, grid: Projection) -> L
 type Outcome = good(Point) | bad(RowFault)
 
 fn outcome(header: Header, row: Row, unit: Unit, grid: Projection) -> Outcome {
+  claim if row.content is :cells(cells) and Point(header, cells, unit, grid) returns point {
+    result == :good(point)
+  } else {
+    result is :bad(_)
+  }
+
   match row.content {
     :unreadable(kind) => :bad(:unreadable(kind))
     :cells(cells) => :good(Point(header, cells, unit, grid) catch e {

@@ -1,25 +1,117 @@
 // The table that's printed for a file of points, and the text that's copied.
+part proofs/job_report
+
 import ./ellipse { Flatness }
 import ./point { Point }
-import ./report { annotation }
+import ./report { annotation, is_angle, is_length, reads_as }
 
 const heading = "name,easting_m,northing_m,semi_major_m,semi_minor_m,orientation_deg,note"
 
-pub fn printed(points: [Point]) -> Text {
-  rows = points.map(point => table_row(point)).join("\n")
-  "{heading}\n{rows}\n"
+// These read the table and the copy back, for the claims.
+pub spec fn is_table_of(text: [u8], points: [Point]) -> Bool {
+  lines = text.parts('\n')
+  lines.size == points.size + 2
+    and lines[0] == heading
+    and lines[points.size + 1] == ""
+    and every at in 0..points.size { is_row_of(lines[at + 1], points[at]) }
 }
 
-pub fn copied(points: [Point]) -> Text { points.map(point => copied_line(point)).join("\n") }
+pub spec fn is_copy_of(text: [u8], points: [Point]) -> Bool {
+  lines = text.parts('\n')
+  lines.size == points.size and every at in 0..points.size { is_line_of(lines[at], points[at]) }
+}
+
+// The name is all that comes before the last six commas.
+spec fn is_row_of(row: [u8], point: Point) -> Bool {
+  opaque
+
+  cells = row.parts(',')
+  at = cells.size - 6
+  ellipse = point.answer.ellipse
+  at >= 1
+    and value_of(cells[..at].join(",")) == some(point.name.bytes)
+    and is_length(cells[at], point.answer.easting)
+    and is_length(cells[at + 1], point.answer.northing)
+    and is_length(cells[at + 2], ellipse.semi_major)
+    and is_length(cells[at + 3], ellipse.semi_minor)
+    and is_angle(cells[at + 4], ellipse.orientation)
+    and match ellipse.flatness {
+      :not_flat => cells[at + 5] == ""
+      :nearly_flat => cells[at + 5] == "close to flat"
+      :flat => cells[at + 5] == "flat"
+    }
+}
+
+// What a CSV reader takes a cell for. It's none if the cell's quoting is broken.
+spec fn value_of(cell: [u8]) -> [u8]? {
+  if not cell.has('"') {
+    return if cell.has(',') { none } else { some(cell) }
+  }
+
+  if cell.size < 2 or cell[0] != '"' or cell[cell.size - 1] != '"' { return none }
+  undoubled(cell[1..cell.size - 1])
+}
+
+spec fn undoubled(text: [u8]) -> [u8]? {
+  decreases text.size
+
+  at = text.find('"') else return some(text)
+  if text.get(at + 1) != '"' { return none }
+  some(text[..at + 1] + try undoubled(text[at + 2..]))
+}
+
+// The name is all that comes before the last colon.
+spec fn is_line_of(line: [u8], point: Point) -> Bool {
+  opaque
+
+  line.starts_with(point.name.bytes + ": ")
+    and not line[point.name.size + 2..].has(':')
+    and reads_as(line[point.name.size + 2..], point.answer.ellipse)
+}
+
+pub fn printed(points: [Point]) -> Text {
+  require not points.is_empty()
+  claim is_table_of(result, points)
+
+  rows = points.map(point => table_row(point))
+  proof joined_lines(rows)
+  "{heading}\n{rows.join("\n")}\n"
+}
+
+pub fn copied(points: [Point]) -> Text {
+  require not points.is_empty()
+  claim is_copy_of(result, points)
+
+  lines = points.map(point => copied_line(point))
+  proof joined_lines(lines)
+  lines.join("\n")
+}
 
 fn table_row(point: Point) -> Text {
+  claim not result.has('\n')
+  claim is_row_of(result, point) by { unfold is_row_of(result, point) }
+
+  proof is_one_line(point.name)
   (answer, ellipse) = (point.answer, point.answer.ellipse)
+  proof row_cells(
+    name_cell(point.name),
+    fixed_point_text(answer.easting.units, 4),
+    fixed_point_text(answer.northing.units, 4),
+    fixed_point_text(ellipse.semi_major.units, 4),
+    fixed_point_text(ellipse.semi_minor.units, 4),
+    fixed_point_text(ellipse.orientation.units, 2),
+    note(ellipse.flatness),
+  )
   "{name_cell(point.name)},{answer.easting},{answer.northing},"
     + "{ellipse.semi_major},{ellipse.semi_minor},{ellipse.orientation},{note(ellipse.flatness)}"
 }
 
 // The csv library would also quote a name that starts with a byte order mark.
 fn name_cell(name: Str) -> Text {
+  claim value_of(result) == some(name.bytes)
+  claim name.has('\n') or not result.has('\n')
+
+  proof doubling_is_undone(name)
   if name.has(',') or name.has('"') { "\"{name.replace("\"", "\"\"")}\"" } else { name }
 }
 
@@ -29,4 +121,10 @@ table note(flatness: Flatness) -> Str {
   :flat        => "flat"
 }
 
-fn copied_line(point: Point) -> Text { "{point.name}: {annotation(point.answer.ellipse)}" }
+fn copied_line(point: Point) -> Text {
+  claim not result.has('\n')
+  claim is_line_of(result, point) by { unfold is_line_of(result, point) }
+
+  proof is_one_line(point.name)
+  "{point.name}: {annotation(point.answer.ellipse)}"
+}

@@ -128,6 +128,30 @@ claim before user.any_copy(copied) {
   }
 }
 
+// A job's table has the points that were worked out, in order, and nothing else.
+claim before io.write_stdout(printed) {
+  is_single_fix()
+    or (last job.points_in returned points and job_report.is_table_of(printed, points))
+}
+
+// Its copy has the names and ellipses of the table that has been printed.
+claim before user.any_copy(copied) {
+  is_single_fix()
+    or (last job.points_in returned points
+      and io.printed() is some(printed)
+      and job_report.is_table_of(printed, points)
+      and job_report.is_copy_of(copied, points))
+}
+
+// The points come from the whole file, with the command line's unit and grid.
+claim before job.points_in(file, unit, grid) {
+  last io.Reader.read_all returned contents
+    and contents == file
+    and every cli.read<Options>(_, _, _, _, _) returned options {
+      unit == options.unit and identical(grid, options.grid())
+    }
+}
+
 // The claims here see every way to print and to copy. `cli` only prints the help.
 claim never uses programs except [user.any_copy]
 claim never uses Stdout except [io.write_stdout, cli.read, cli.report]
@@ -148,7 +172,12 @@ fn main() -> u8 {
     io.write_stdout never called and user.any_copy never called
   }
 
-  claim before io.write_stdout(_) { work_out returned _ or job.points_in returned _ }
+  claim before io.write_stdout(_) { not is_single_fix() or work_out returned _ }
+
+  // A file with a bad row is refused, and any other gets its table.
+  claim if job.points_in failed _ { result == 1 }
+  claim after job.points_in returned _ { io.write_stdout called }
+  claim io.write_stdout.calls.size <= 1 and user.any_copy.calls.size <= 1
 
   // A valid covariance gets its ellipse, flat or not.
   claim after cli.read<Options>(_, _, _, _, _) returned options {

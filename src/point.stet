@@ -30,7 +30,53 @@ pub fn BadCells.message(self) -> LogLine {
   }
 }
 
+// The claims read the cells apart from the code, to catch a slip there.
+spec fn typed(header: Header, cells: [Text], title: Str) -> Str? {
+  try cells.get(try header.titles.find(title))
+}
+
+spec fn typed_entry(header: Header, cells: [Text], title: Str) -> Entry? {
+  Entry.read(try typed(header, cells, title))
+}
+
+spec fn typed_covariance(header: Header, cells: [Text], unit: Unit) -> Covariance? {
+  match header.errors {
+    :covariance => Covariance(
+      Matrix {
+        lat_lat: try typed_entry(header, cells, "lat_lat"),
+        lat_lon: try typed_entry(header, cells, "lat_lon"),
+        lon_lat: try typed_entry(header, cells, "lon_lat"),
+        lon_lon: try typed_entry(header, cells, "lon_lon"),
+      },
+      unit,
+    ) catch _ {
+      return none
+    }
+    :sigmas => Covariance.of_sigmas(Sigmas {
+      north: try typed_entry(header, cells, "sigma_north"),
+      east: try typed_entry(header, cells, "sigma_east"),
+      correlation: typed_entry(header, cells, "correlation"),
+    }) catch _ {
+      return none
+    }
+  }
+}
+
 pub fn Point.new(header: Header, cells: [Text], unit: Unit, grid: Projection) -> Point {
+  claim if succeeds {
+    cells.size == header.titles.size and typed(header, cells, "name") == result.name
+  }
+
+  // The answer is the one that a single run gets from this row's numbers.
+  claim if succeeds {
+    typed(header, cells, "latitude")?.to_float() is some(north)
+      and typed(header, cells, "longitude")?.to_float() is some(east)
+      and Latitude.of(north) is some(latitude)
+      and Longitude.of(east) is some(longitude)
+      and typed_covariance(header, cells, unit) is some(covariance)
+      and result.answer == Answer(grid, Fix { latitude, longitude }, covariance)
+  }
+
   if cells.size != header.titles.size { fail BadCells.wrong_count(cells.size, header.titles.size) }
 
   text = needed_cell(header, cells, :name)

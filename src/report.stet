@@ -16,6 +16,34 @@ pub fn read_back(pasted: Str) -> (Metres, Metres, Degrees)? {
   (try Metres.read(major), try Metres.read(minor), try Degrees.read(angle))
 }
 
+// The same, for claims on many lines at once, which can't suppose that `read_back` returns.
+pub spec fn reads_as(pasted: [u8], ellipse: Ellipse) -> Bool {
+  words = pasted.parts(' ')
+  words.size == 9
+    and words == [
+      "semi-major",
+      words[1],
+      "m,",
+      "semi-minor",
+      words[4],
+      "m,",
+      "orientation",
+      words[7],
+      "deg",
+    ]
+    and is_length(words[1], ellipse.semi_major)
+    and is_length(words[4], ellipse.semi_minor)
+    and is_angle(words[7], ellipse.orientation)
+}
+
+pub spec fn is_length(word: [u8], length: Metres) -> Bool {
+  word.utf8() is some(text) and Metres.read(text) == length
+}
+
+pub spec fn is_angle(word: [u8], angle: Degrees) -> Bool {
+  word.utf8() is some(text) and Degrees.read(text) == angle
+}
+
 // The third line of the output, which is where the ellipse is.
 pub spec fn ellipse_line(printed: [u8]) -> [u8]? { printed.parts('\n').get(2) }
 
@@ -55,7 +83,8 @@ pub fn Report.text(self) -> Text {
 
 // This is plain ASCII on one line, so that it survives any drawing program's fonts and text boxes.
 pub fn annotation(ellipse: Ellipse) -> Text {
-  claim not result.has('\n')
+  claim not result.has('\n') and not result.has(':')
+  claim reads_as(result, ellipse)
   claim read_back(result) == (ellipse.semi_major, ellipse.semi_minor, ellipse.orientation)
 
   proof annotation_words(
