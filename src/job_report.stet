@@ -83,7 +83,6 @@ pub fn copied(points: [Point]) -> Text {
   claim is_copy_of(result, points)
 
   lines = points.map(point => copied_line(point))
-  proof joined_lines(lines)
   lines.join("\n")
 }
 
@@ -123,7 +122,7 @@ table note(flatness: Flatness) -> Str {
 
 fn copied_line(point: Point) -> Text {
   claim not result.has('\n')
-  claim is_line_of(result, point) by { unfold is_line_of(result, point) }
+  claim is_line_of(result, point)
 
   proof is_one_line(point.name)
   "{point.name}: {annotation(point.answer.ellipse)}"

@@ -39,12 +39,12 @@ proof fn row_cells(name: [u8], a: [u8], b: [u8], c: [u8], d: [u8], e: [u8], f: [
   claim cells[at] == a and cells[at + 1] == b and cells[at + 2] == c
   claim cells[at + 3] == d and cells[at + 4] == e and cells[at + 5] == f
 
+  // Each comma adds one cell. The prover could skip some of these steps, but a reader couldn't.
   parts_join(name, ',', a)
   parts_join(name + "," + a, ',', b)
   parts_join(name + "," + a + "," + b, ',', c)
   parts_join(name + "," + a + "," + b + "," + c, ',', d)
   parts_join(name + "," + a + "," + b + "," + c + "," + d, ',', e)
   parts_join(name + "," + a + "," + b + "," + c + "," + d + "," + e, ',', f)
-  prove cells == name.parts(',') + [a, b, c, d, e, f]
   parts_rejoin(name, cells[..at], ",")
 }
