@@ -1,6 +1,6 @@
 # error-ellipse
 
-Turns a position fix's latitude-longitude covariance into an error ellipse on a transverse Mercator grid of WGS 84, and copies the semi-axes and orientation for pasting into a drawing.
+Turns a position fix's latitude-longitude covariance into an error ellipse on a transverse Mercator grid of WGS 84, and copies the semi-axes and orientation for pasting into a drawing. It takes one fix, or a whole job from a file.
 
 Build it with `stet build`, which writes tmp/main. This is a fix in Paris, in UTM zone 31:
 
@@ -12,32 +12,69 @@ Build it with `stet build`, which writes tmp/main. This is a fix in Paris, in UT
     copied the semi-axes and orientation to the clipboard
 
 - The latitude, longitude and central meridian are in degrees, with south and west negative. `--false-easting` and `--false-northing` are in metres, and are 0 if they're left out.
-- The covariance is all four entries, row by row, with latitude first. It's in square degrees, unless you add `--unit arcseconds` or `--unit radians`.
+- The covariance is all four entries, row by row, with latitude first. It's in square degrees, unless you add `--unit arcseconds`, `--unit radians` or `--unit metres`. Square metres are on the ellipsoid, along true north and then true east.
 - If the covariance is flat, or close to flat, a note after the ellipse says so.
 - The line that begins `semi-major` is what's copied. That needs a desktop, and on Linux `wl-copy`, `xclip` or `xsel`. `--no-copy` leaves the clipboard alone.
 
 It exits with 1 if the input is refused, 2 for a mistake in the command line, 3 if the output was lost, and 4 if the ellipse was printed but couldn't be copied.
 
+## A job from a file
+`--points FILE`, or `--points -` for standard input, takes the place of the fix and `--covariance`. The other options apply to every point.
+
+    $ cat job.csv
+    name,latitude,longitude,sigma_north,sigma_east,correlation
+    A,52,5,0.03,0.04,-0.6
+    B,52,5,0.03,0.04,1
+    $ tmp/main --points job.csv --central-meridian 3 --scale 0.9996 --false-easting 500000
+    name,easting_m,northing_m,semi_major_m,semi_minor_m,orientation_deg,note
+    A,637294.3659,5762926.8129,0.0453,0.0212,120.46,
+    B,637294.3659,5762926.8129,0.0500,0.0000,51.55,flat
+    copied the semi-axes and orientation to the clipboard
+
+The file is UTF-8 CSV, as a spreadsheet saves it. Empty lines, rows of empty cells and spaces around a value are ignored. The first row names the columns, in any order and letter case. It needs `name`, `latitude`, `longitude` and just one of these sets, and other columns are ignored:
+- `lat_lat`, `lat_lon`, `lon_lat` and `lon_lon`: the covariance, in the square of `--unit`.
+- `sigma_north` and `sigma_east`, which are always in metres and can't be negative, and optionally `correlation`, which is 0 without that column.
+
+A name is any text that isn't empty and has no control character. Names may repeat.
+
+- The table has a row for each point, in the file's order. The note is `flat`, `close to flat` or empty. A name is quoted only if it holds a comma or a quote.
+- The copy has a line for each point, such as `A: semi-major 0.0453 m, semi-minor 0.0212 m, orientation 120.46 deg`.
+- A row is bad if it has more or fewer cells than the header, a bad name or sigma, or values that a single run wouldn't take. Each is reported on standard error, with the line on which it starts. The command then prints no table, copies nothing and exits with 1. So it does if the file can't be read, has no points, mixes the two sets, or lacks or repeats a column.
+
 ## What's proved
 The proofs are about runs that don't panic. They take the covariance's signs, zeros and symmetry from its typed digits, and everything else from the nearest 64-bit floats. "In range" below means that each variance is zero, or from 1e-50 to 1e50. That's a limit of the proofs, and not of the program.
+
+The first five points are about a single fix. The next two hold for a file's points as well.
 
 - **Refusals.** If the covariance isn't symmetric or has a negative variance on its diagonal, the command exits with 1. So it does for a variance of zero with an off-diagonal entry that isn't zero, and for a covariance in range whose correlation is beyond ±1.000011. Whenever it exits with 1 or 2, it has printed no ellipse and copied nothing.
 - **A valid covariance gets its ellipse.** If it's symmetric and in range, with variances of at most 1e10 and a correlation within ±1.000009, the command writes out an ellipse, unless the projection refuses the fix or gives enormous numbers. When the projection does that is only tested.
 - **The printed numbers.** The semi-major axis is at least the semi-minor, neither is negative, and the orientation is at least 0 and less than 180. They're held as exact decimals, so none can be a NaN, and each is printed between its own label and unit.
 - **Flat covariances.** If a covariance in range is singular, its printed minor axis is zero, and the note says that it's flat. One in range whose correlation is more than 1e-14 short of ±1 is never called flat. An ellipse that's found to be close to flat gets that note, and any other gets none.
 - **The copy.** What's copied is the whole line on which the ellipse was printed, and it reads back as exactly those three values. After printing an ellipse, the command always tries the copy, and only exits with 0 if the clipboard reported success. With `--no-copy`, nothing is copied.
-- **The size of the axes.** Before they're rounded, they're those of the covariance as the Jacobian carries it. Their squares add up to its trace, and they multiply to the root of its determinant, each to within 2e-9 m². Rounding moves each by at most 0.0501 mm, apart from a singular covariance's minor axis, which is set to zero. That's proved for sigmas of up to 2 arcseconds, and a Jacobian of up to 2e7 m per radian, as it is at a scale near 1. It starts from the sigmas and the correlation, and takes the Jacobian as given.
+- **The size of the axes.** Before they're rounded, they're those of the covariance as the Jacobian carries it. Their squares add up to its trace, and they multiply to the root of its determinant, each to within 2e-9 m². Rounding moves each by at most 0.0501 mm, apart from a singular covariance's minor axis, which is set to zero. That's proved for sigmas of up to 2 arcseconds, and a Jacobian of up to 2e7 m per radian, as it is at a scale near 1. In metres, it's for sigmas of up to 60 m, and a Jacobian of up to 3. It starts from the sigmas and the correlation, and takes the Jacobian as given.
 - **Close to flat.** Within those same limits, take an ellipse whose semi-major axis is at least a micron, and whose covariance isn't singular. It's found to be close to flat if its minor axis is at most 0.0031 of its major, and never if it's 0.0032 or more.
 
+These are about a file. They start from its rows and cells, since splitting it into those is only tested.
+
+- **No point is lost, added or moved.** The table has one row for each of the file's rows after the header, in the same order. It has that row's name, and the position, ellipse and note that a single run's code gives for the numbers in that row's own columns.
+- **Bad rows.** A table is only printed if every row has as many cells as the header, and a fix and a covariance or sigmas that are accepted. Otherwise the command exits with 1, and prints and copies nothing. The rows that it lists as bad are just those that give no point, in order.
+- **The header.** One that's accepted has each column that it needs just once, and none from the other set.
+- **Sigmas.** A negative sigma is refused, as is a correlation whose nearest float is beyond ±1.00001. Other sigmas with a correlation short of that limit make a covariance in metres. It's flat if a sigma is zero or the correlation reaches ±1. Otherwise it has the typed correlation, unless that's within 1e-14 of ±1.
+- **The copy.** It's made at most once, after the table is printed. Its lines read back as exactly the table's names and ellipses, in order. As for a single fix, it's always tried unless `--no-copy` rules it out, and the command only exits with 0 if it succeeded.
+
 ## What's only tested
-- The projection and its derivatives, against the exact projection in reference/exact.py on both sides of the globe, and against differences.
+- The projection and its derivatives, against the exact projection in reference/exact.py on both sides of the globe, and against differences. That includes the Jacobian per metre, at the poles too, and choosing it for a covariance in metres.
 - That the projection accepts any fix within 60 degrees of longitude of the central meridian, or at least 30.2 degrees from the equator. Also that its numbers aren't enormous at a scale of up to 50, with false offsets of up to 1e14 m.
 - The orientation, the grid position, the axes of a larger ellipse, and turning the matrix and its unit into sigmas and a correlation. The whole command is compared with the exact answers in reference/cases.txt, which reference/cases.py writes.
 - Deciding that a larger or smaller ellipse is close to flat, and recognising a covariance that's singular as it's typed, but not quite once it's read as floats.
 - Reading an entry's sign and digits from its text, and the sigmas and correlation of a covariance that isn't in range.
 - That each argument reaches its place, and the easting and northing their labels.
+- Splitting a file into rows and cells, counting its lines, and writing out the reports of what's bad.
+- That a good header and a good row are accepted. Generated jobs are compared with a single run for each of their points.
+- A correlation whose nearest float is that of ±1.00001, and that a name is only quoted where it has to be.
+- That a job of 100,000 points is done in good time. It takes less than a second, and about 50 MB.
 - That the copy reaches the clipboard program. The tests use stand-ins for those.
 
 ## What's checked at run time
-- That the latitude, the longitudes and the scale are within their limits, as they're read.
+- That the latitude, the longitudes and the scale are within their limits, and that a name isn't empty and has no control character, as they're read.
 - That the ellipse's direction is a finite number. If it weren't, the program would panic before it printed anything. Tests with extreme inputs haven't made that happen, and it's proved to be the only way that carrying a covariance to an ellipse could panic.
