@@ -47,6 +47,10 @@ pub fn points_in(file: [u8], unit: Unit, grid: Projection) -> List<Point> {
 }
 
 fn header_of(row: Row) -> Header {
+  claim if succeeds {
+    row.content is :cells(cells) and result.titles == cells.map(cell => cell.lower_ascii())
+  }
+
   match row.content {
     :cells(cells) => Header(cells) catch BadHeader(bad) { fail Refusal.bad_header(bad.faults) }
     :unreadable(kind) =>

@@ -175,6 +175,10 @@ fn main() -> u8 {
   claim before io.write_stdout(_) { not is_single_fix() or work_out returned _ }
 
   // A file with a bad row is refused, and any other gets its table.
+  claim after cli.read<Options>(_, _, _, _, _) returned options {
+    options.points is none or result == 1 or job.points_in returned _
+  }
+
   claim if job.points_in failed _ { result == 1 }
   claim after job.points_in returned _ { io.write_stdout called }
   claim io.write_stdout.calls.size <= 1 and user.any_copy.calls.size <= 1

@@ -55,7 +55,11 @@ spec fn typed_covariance(header: Header, cells: [Text], unit: Unit) -> Covarianc
     :sigmas => Covariance.of_sigmas(Sigmas {
       north: try typed_entry(header, cells, "sigma_north"),
       east: try typed_entry(header, cells, "sigma_east"),
-      correlation: typed_entry(header, cells, "correlation"),
+      correlation: if header.titles.has("correlation") {
+        some(try typed_entry(header, cells, "correlation"))
+      } else {
+        none
+      },
     }) catch _ {
       return none
     }
