@@ -476,6 +476,28 @@ test "a file that's missing, has no points or lacks a column is refused" {
   })
 }
 
+test "a name that a spreadsheet would run stays as it's typed" {
+  file = "name,latitude,longitude,sigma_north,sigma_east,correlation\n"
+    + "=A1,52,5,0.03,0.04,-0.6\nRound,52,5,0.008,0.0083,0\n"
+  stdout = table_heading
+    + "=A1,637294.3659,5762926.8129,0.0453,0.0212,120.46,\n"
+    + "Round,637294.3659,5762926.8129,0.0083,0.0080,88.42,\n"
+  with_tool(() => {
+    expect run_job(file, zone_31) == CommandResult { stdout, stderr: copied }
+    expect Exec.stdin_of(0).starts_with("=A1: ")
+  })
+}
+
+test "a file with semicolons or tabs between its cells is refused" {
+  file = "name;latitude;longitude;sigma_north;sigma_east\nA;52;5;0,03;0,04\n"
+  between = each(";", "\t")
+  with_tool(() => {
+    result = run_job(file.replace(";", between), zone_31)
+    expect result.exit_code == 1 and result.stdout == "" and Exec.calls.is_empty()
+    expect result.stderr.contains("the header lacks the column latitude")
+  })
+}
+
 test "a job's copy that fails is reported, and the table is still printed" {
   with_tool(clipboard_code: 1, () => {
     result = run_job("{with_sigmas}E,52,3.002,0.05,0.01", zone_31)
