@@ -15,14 +15,28 @@ pub type Ellipse {
   pub readonly semi_minor: Metres,
   pub readonly orientation: Degrees,
   pub readonly flatness: Flatness,
+  pub readonly plan: PlanEllipse,
 }
   claim 0 <= @semi_minor <= @semi_major
   claim 0 <= @orientation < 180
+
+// The same ellipse as a plan states it: at 95%, in whole millimetres and whole degrees.
+pub type PlanEllipse {
+  pub readonly semi_major: Int,
+  pub readonly semi_minor: Int,
+  pub readonly orientation: Int,
+}
+  claim 0 <= @semi_minor <= @semi_major
+  claim 0 <= @orientation < 180
+  claim if @semi_minor == @semi_major { @orientation == 0 }
 
 pub data TooLarge {}
 
 // In metres. Squaring a much shorter length underflows, so the ellipse's shape can't be told.
 const shortest_axis = 1e-150
+
+// An ellipse of this many sigmas holds 95% of the errors.
+const sigmas_at_95_percent = (-2.0 * F64.ln(0.05)).sqrt()
 
 // These limits are the claims', and far beyond any survey. Much that's larger gets an ellipse too.
 pub spec fn is_moderate(covariance: Covariance, jacobian: Jacobian) -> Bool {
@@ -31,6 +45,11 @@ pub spec fn is_moderate(covariance: Covariance, jacobian: Jacobian) -> Bool {
 
 spec fn is_rounded(rounded: Metres, length: F64) -> Bool {
   F64(rounded.units).is_near(length * 1e4, 0.501)
+}
+
+// This has its own figure for the root of -2 ln 0.05, to catch a slip in the code's.
+spec fn is_at_95_percent(millimetres: Int, length: F64) -> Bool {
+  F64(millimetres).is_near(length * 2447.7468306808165, 0.501)
 }
 
 // The limits leave room for rounding on either side of 1 to 316, in an ellipse of a micron or more.
@@ -46,13 +65,22 @@ spec fn tells_shape(axes: Axes, is_nearly_flat: Bool) -> Bool {
 pub fn propagate(covariance: Covariance, jacobian: Jacobian) -> Ellipse {
   claim if is_moderate(covariance, jacobian) { succeeds }
   claim if succeeds { (result.flatness == :flat) == covariance.is_singular() }
-  claim if succeeds and covariance.is_singular() { result.semi_minor == 0 }
+  claim if succeeds and covariance.is_singular() {
+    result.semi_minor == 0 and result.plan.semi_minor == 0
+  }
 
   // Rounding moves an axis by no more than half of its last digit.
   claim if succeeds and is_survey_sized(covariance, jacobian) {
     exact = principal_axes(covariance, jacobian)
     is_rounded(result.semi_major, exact.semi_major)
       and (covariance.is_singular() or is_rounded(result.semi_minor, exact.semi_minor))
+  }
+
+  // A plan's axes are within half a millimetre of the 95% ellipse's, so they're only rounded once.
+  claim if succeeds and is_survey_sized(covariance, jacobian) {
+    exact = principal_axes(covariance, jacobian)
+    is_at_95_percent(result.plan.semi_major, exact.semi_major)
+      and (covariance.is_singular() or is_at_95_percent(result.plan.semi_minor, exact.semi_minor))
   }
 
   // A thin ellipse never goes unremarked, and a wider one is never called close to flat.
@@ -69,7 +97,7 @@ pub fn propagate(covariance: Covariance, jacobian: Jacobian) -> Ellipse {
   proof rounding_keeps_order(axes.semi_minor, axes.semi_major)
 
   // A circle has no major axis, and its direction would only be noise.
-  orientation: Degrees = if semi_minor == semi_major { 0 } else { to_orientation(axes.direction) }
+  hundredths = if semi_minor == semi_major { 0 } else { to_orientation(axes.direction, 100) }
   flatness: Flatness = if covariance.is_singular() {
     :flat
   } else if axes.is_nearly_flat() {
@@ -81,9 +109,19 @@ pub fn propagate(covariance: Covariance, jacobian: Jacobian) -> Ellipse {
   Ellipse {
     semi_major,
     semi_minor: if flatness == :flat { 0 } else { semi_minor },
-    orientation,
+    orientation: Degrees.units(hundredths),
     flatness,
+    plan: axes.on_plan(flatness),
   }
+}
+
+fn Axes.on_plan(self, flatness: Flatness) -> PlanEllipse {
+  proved require 0.0 <= @semi_minor <= @semi_major <= 1e15
+
+  semi_major = to_plan_millimetres(@semi_major)
+  semi_minor = if flatness == :flat { 0 } else { to_plan_millimetres(@semi_minor) }
+  orientation = if semi_minor == semi_major { 0 } else { to_orientation(@direction, 1) }
+  PlanEllipse { semi_major, semi_minor, orientation }
 }
 
 // An ellipse before it's rounded. The direction is in radians, clockwise from grid north.
@@ -192,6 +230,12 @@ pub fn to_metres(length: F64) -> Metres? {
   Metres.units(try (length * 1e4).round().to_int())
 }
 
+// Takes an axis of one sigma, in metres.
+fn to_plan_millimetres(length: F64) -> Int {
+  (length * (sigmas_at_95_percent * 1e3)).round().to_int()
+    else panic("an axis that fits in tenths of a millimetre fits in millimetres at 95%")
+}
+
 fn Axes.is_nearly_flat(self) -> Bool {
   claim if 0.0 <= @semi_minor <= @semi_major <= 1e8 { tells_shape(self, result) }
 
@@ -217,9 +261,9 @@ proof fn whole_numbers_keep_order(x: F64, y: F64) {
   }
 }
 
-// This rounds before it wraps, so that 179.999 degrees is 0.00 and not 180.00.
-fn to_orientation(direction: F64) -> Degrees {
-  hundredths = (direction.to_degrees() * 100.0).round().to_int()
+// Returns a number of steps. It rounds before it wraps, so that 179.999 degrees is 0 and not 180.
+fn to_orientation(direction: F64, steps_per_degree: u8) -> Int {
+  steps = (direction.to_degrees() * F64(steps_per_degree)).round().to_int()
     else panic("an ellipse with finite axes has a direction")
-  Degrees.units(hundredths.floor_mod(180_00))
+  steps.floor_mod(180 * Int(steps_per_degree))
 }

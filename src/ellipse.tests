@@ -52,6 +52,50 @@ test "an ellipse that's too large to write down is refused" {
   expect ellipse_of(each(1e30, F64.max_value()), 0.0, 1.0) fails TooLarge {}
 }
 
+fn plan_summary(lat_lat: F64, lat_lon: F64, lon_lon: F64) -> Text {
+  ellipse = ellipse_of(lat_lat, lat_lon, lon_lon)
+  plan = ellipse.plan
+  "{plan.semi_major} {plan.semi_minor} {plan.orientation} {ellipse.flatness.name}"
+}
+
+test "a plan's ellipse is at 95%, in whole millimetres and degrees" {
+  expect plan_summary(5.0, -4.0, 5.0) == "7343 2448 135 not_flat"
+  expect plan_summary(1e18, 0.0, 4e18) == "4895493661362 2447746830681 90 not_flat"
+}
+
+test "a plan's numbers are rounded only once" {
+  // From the printed 0.0100 m, this would be 24 mm.
+  expect summary(1.008e-4, 0.0, 1e-6) == "0.0100 0.0010 0.00 not_flat"
+  expect plan_summary(1.008e-4, 0.0, 1e-6) == "25 2 0 not_flat"
+
+  // The direction is 0.497 degrees.
+  expect summary(9.0, 0.0434, 4.0) == "3.0001 1.9999 0.50 not_flat"
+  expect plan_summary(9.0, 0.0434, 4.0) == "7343 4895 0 not_flat"
+}
+
+test "a plan's orientation that would round to 180 is 0" {
+  expect plan_summary(9.0, -0.044, 4.0) == "7343 4895 179 not_flat"
+  expect plan_summary(9.0, each(-0.043, -1e-300), 4.0) == "7343 4895 0 not_flat"
+}
+
+test "on a plan, it's the whole millimetres that make a circle" {
+  expect summary(6.4e-5, 0.0, 6.9e-5) == "0.0083 0.0080 90.00 not_flat"
+  expect plan_summary(6.4e-5, 0.0, 6.9e-5) == "20 20 0 not_flat"
+  expect summary(9.94e-5, 0.0, 1.008e-4) == "0.0100 0.0100 0.00 not_flat"
+  expect plan_summary(9.94e-5, 0.0, 1.008e-4) == "25 24 90 not_flat"
+}
+
+test "on a plan, a flat ellipse has no width, but one with no width needn't be flat" {
+  expect plan_summary(0.09, 0.12, 0.16) == "1224 0 53 flat"
+  expect plan_summary(0.0, 0.0, each(0.0, 1e-8)) == "0 0 0 flat"
+  expect plan_summary(1e-8, 0.0, 1e-4) == "24 0 90 not_flat"
+}
+
+test "the largest ellipse that can be written down goes on a plan too" {
+  plan = ellipse_of(8.5e29, 0.0, 0.0).plan
+  expect F64(plan.semi_major).is_near(2.256711e18, 1e12) and plan.semi_minor == 0
+}
+
 test "no size of covariance or Jacobian gives a direction that's a NaN" {
   variances = [0.0, 5e-324, 1e-300, 1.0, 1e300, F64.max_value()]
   rates = [0.0, -0.0, 5e-324, 1e-150, -1.0, 1e300, F64.infinity(), F64.nan()]
