@@ -66,7 +66,7 @@ spec fn is_line_of(line: [u8], point: Point) -> Bool {
 
   line.starts_with(point.name.bytes + ": ")
     and not line[point.name.size + 2..].has(':')
-    and reads_as(line[point.name.size + 2..], point.answer.ellipse)
+    and reads_as(line[point.name.size + 2..], point.answer.ellipse, :one_sigma)
 }
 
 pub fn printed(points: [Point]) -> Text {
@@ -125,5 +125,5 @@ fn copied_line(point: Point) -> Text {
   claim is_line_of(result, point)
 
   proof is_one_line(point.name)
-  "{point.name}: {annotation(point.answer.ellipse)}"
+  "{point.name}: {annotation(point.answer.ellipse, :one_sigma)}"
 }

@@ -8,7 +8,7 @@ import ./entry { Entry }
 import ./job
 import ./job_report
 import ./projection { Fix, Latitude, Longitude, Projection, Scale }
-import ./report { Report }
+import ./report { Report, Style }
 
 // Gives the error ellipse of a fix, or of each point in a file, on a transverse Mercator grid of
 // WGS 84, and copies it. A file's columns are name, latitude, longitude, and either lat_lat,
@@ -23,6 +23,7 @@ data Options {
   scale: Scale,                               // on the central meridian, such as 0.9996
   false_easting: F64 = 0.0,                   // in metres
   false_northing: F64 = 0.0,                  // in metres
+  plan: Bool,                                 // ellipses at 95%, in whole millimetres and degrees
   no_copy: Bool,                              // leave the clipboard alone
 }
   where points is none or (latitude is none and longitude is none and covariance is none),
@@ -56,6 +57,12 @@ fn Options.grid(self) -> Projection {
   }
 }
 
+fn Options.style(self) -> Style {
+  claim (result == :plan) == @plan
+
+  if @plan { :plan } else { :one_sigma }
+}
+
 // The matrix that the user typed. The claims read it apart from `work_out`, to catch a slip there.
 spec fn Options.typed_matrix(self) -> Matrix? {
   entries = try @covariance
@@ -75,7 +82,7 @@ fn work_out(options: Options) -> Report {
     options.covariance,
   ) else panic("without --points, there's a fix and a covariance")
   uncertainty = Covariance(Matrix { lat_lat, lat_lon, lon_lat, lon_lon }, options.unit)
-  Report(Answer(options.grid(), Fix { latitude, longitude }, uncertainty))
+  Report(Answer(options.grid(), Fix { latitude, longitude }, uncertainty), options.style())
 }
 
 fn complain(message: LogLine) { Log.line("error-ellipse: {message}") }
@@ -89,13 +96,23 @@ spec fn is_single_fix() -> Bool {
   every cli.read<Options>(_, _, _, _, _) returned options { options.points is none }
 }
 
-// A fix's output gives the ellipse that was worked out, and says if it's flat or close to flat.
+spec fn asked_style() -> Style {
+  if any cli.read<Options>(_, _, _, _, _) returned options { options.plan } {
+    :plan
+  } else {
+    :one_sigma
+  }
+}
+
+// A fix's output gives the ellipse that was worked out, at 95% just when that was asked for. It
+// says which it gives, and if it's flat or close to flat.
 claim before io.write_stdout(printed) {
   if is_single_fix() {
     last propagate returned ellipse
+      and report.tells_style(printed, asked_style())
       and report.tells_flatness(printed, ellipse.flatness)
       and report.ellipse_line(printed)?.utf8() is some(line)
-      and report.read_back(line) == (ellipse.semi_major, ellipse.semi_minor, ellipse.orientation)
+      and report.read_back(line) == report.reading_of(ellipse, asked_style())
   }
 }
 
@@ -105,7 +122,7 @@ claim before io.write_stdout(_) {
     if options.typed_matrix() is some(matrix) {
       last propagate returned ellipse
         and if matrix.is_flat() {
-          ellipse.flatness == :flat and ellipse.semi_minor == 0
+          ellipse.flatness == :flat and ellipse.semi_minor == 0 and ellipse.plan.semi_minor == 0
         } else {
           ellipse.flatness != :flat or not matrix.is_short_of_flat()
         }
@@ -124,7 +141,7 @@ claim before user.any_copy(copied) {
 claim before user.any_copy(copied) {
   if is_single_fix() {
     last propagate returned ellipse
-      and report.read_back(copied) == (ellipse.semi_major, ellipse.semi_minor, ellipse.orientation)
+      and report.read_back(copied) == report.reading_of(ellipse, asked_style())
   }
 }
 

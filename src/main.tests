@@ -379,6 +379,90 @@ test "a scale that makes up for a smaller covariance gives the same ellipse" (sh
   })
 }
 
+const plan_heading = "error ellipse (95%, oriented clockwise from grid north):\n"
+
+test "--plan prints the ellipse at 95%, and copies that line" {
+  (arguments, position, annotation, note) = each(
+    (
+      "{paris} --covariance 4e-14 1e-14 1e-14 9e-14",
+      "easting 448251.7952 m, northing 5411932.6777 m",
+      "semi-major 58 mm, semi-minor 49 mm, orientation 44 deg (95%)",
+      "",
+    ),
+    (
+      "48.8606 2.3376 --covariance 4e-14 6e-14 6e-14 9e-14 {zone_31}",
+      "easting 451415.4703 m, northing 5412171.0444 m",
+      "semi-major 77 mm, semi-minor 0 mm, orientation 45 deg (95%)",
+      "note: the covariance is flat along some direction, so the semi-minor axis is zero\n",
+    ),
+    (
+      "-33.8568 151.2151 --covariance 400 -150 -150 900 --unit metres --central-meridian 153 "
+        + "--scale 0.9996 --false-easting 500000 --false-northing 10000000",
+      "easting 334882.0657 m, northing 6252288.4317 m",
+      "semi-major 75103 mm, semi-minor 46340 mm, orientation 104 deg (95%)",
+      "",
+    ),
+  )
+  stdout = "grid position: {position}\n{plan_heading}{annotation}\n{note}"
+  with_tool(() => {
+    expect run_command("{arguments} --plan --no-copy") == CommandResult { stdout }
+    expect Exec.calls.is_empty()
+    expect run_command("--plan {arguments}") == CommandResult { stdout, stderr: copied }
+    expect Exec.stdin_of(0) == annotation
+  })
+}
+
+test "all over the globe, a plan's ellipse is the exact one at 95%, rounded" {
+  lines = exact_cases.lines()
+  (arguments, some(answer)) = lines[each(0..lines.size)].cut('|') else panic("a case has a bar")
+  [_, _, exact_major, exact_minor, exact_orientation] =
+    answer.words().filter_map(word => word.to_float()) else panic("a case has five numbers")
+  with_tool(() => {
+    expect run_command("{arguments} --plan").exit_code == 0
+    [major, minor, orientation] = Exec.stdin_of(0).words().filter_map(word => word.to_int())
+      else panic("there are three whole numbers")
+
+    // The exact axes are written to a micron, which leaves 0.0013 mm of doubt at 95%.
+    expect F64(major).is_near(exact_major * 2447.7468306808165, 0.502)
+    expect F64(minor).is_near(exact_minor * 2447.7468306808165, 0.502)
+    expect [0, 180].any(turn => F64(orientation + turn).is_near(exact_orientation, 0.500001))
+  })
+}
+
+// Some of these are out of range, too far from the meridian, no covariance, or too large.
+test "--plan changes nothing but the ellipse's two lines" (
+  fix: (i8, i8),
+  factor: (i8, i8, i8),
+  exponent: i8,
+  unit: Unit,
+) {
+  (a, b, c) = (Int(factor.0), Int(factor.1), Int(factor.2))
+  entries = [a * a, a * b, a * b, b * b + c].map(entry => "{entry}e{exponent / 4}").join(" ")
+  arguments = "{fix.0} {fix.1} --covariance {entries} --unit {unit.name} {zone_31}"
+  with_tool(() => {
+    (plain, plan) = (run_command(arguments), run_command("{arguments} --plan"))
+    expect plan.exit_code == plain.exit_code and plan.stderr == plain.stderr
+    if plain.exit_code != 0 {
+      expect plan.stdout == "" and Exec.calls.is_empty()
+      return
+    }
+
+    lines = plain.stdout.lines()
+    expect plan.stdout
+      == plain.stdout.replace("{lines[1]}\n{lines[2]}", "{plan_heading}{Exec.stdin_of(1)}")
+    expect Exec.stdin_of(1).ends_with(" deg (95%)") and not plain.stdout.contains("95%")
+  })
+}
+
+test "with --plan, it's still the axis of one sigma that can be too large" {
+  start = "0 0 --central-meridian 0 --scale 1 --unit metres --plan --covariance"
+  too_large = "the ellipse or the grid position is too large to write down"
+  with_tool(() => {
+    expect_refusal("{start} 8.6e29 0 0 0", 1, too_large)
+    expect run_command("{start} 8.5e29 0 0 0").exit_code == 0
+  })
+}
+
 const with_covariance = "name,latitude,longitude,lat_lat,lat_lon,lon_lat,lon_lon\n"
 const with_sigmas = "name,latitude,longitude,sigma_north,sigma_east\n"
 const table_heading = "name,easting_m,northing_m,semi_major_m,semi_minor_m,orientation_deg,note\n"

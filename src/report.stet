@@ -4,36 +4,90 @@ part proofs/report
 import ./answer { Answer }
 import ./ellipse { Degrees, Ellipse, Flatness, Metres }
 
+// Which of an ellipse's two sets of numbers is written.
+pub type Style = one_sigma | plan
+
 // The annotation is made once, and is both printed and copied, so the two can't differ.
-pub type Report { position: Text, pub readonly annotation: Text, pub readonly flatness: Flatness }
+pub type Report {
+  position: Text,
+  pub readonly annotation: Text,
+  pub readonly flatness: Flatness,
+  pub readonly style: Style,
+}
   claim not @position.has('\n') and not @annotation.has('\n')
 
+// What a pasted line says: the semi-axes and the orientation, and whether they're at 95%.
+pub type Reading = one_sigma(Metres, Metres, Degrees) | at_95_percent(Int, Int, Int)
+
 // Reads pasted text, for the claims. It's none unless that's just the three numbers, each between
-// its label and its unit.
-pub fn read_back(pasted: Str) -> (Metres, Metres, Degrees)? {
-  ["semi-major", major, "m,", "semi-minor", minor, "m,", "orientation", angle, "deg"] =
-    pasted.split(' ').list() else return none
-  (try Metres.read(major), try Metres.read(minor), try Degrees.read(angle))
+// its label and its unit, and after a plan's numbers "(95%)".
+pub fn read_back(pasted: Str) -> Reading? {
+  match pasted.split(' ').list() {
+    ["semi-major", major, "m,", "semi-minor", minor, "m,", "orientation", angle, "deg"] =>
+      :one_sigma(try Metres.read(major), try Metres.read(minor), try Degrees.read(angle))
+    [
+      "semi-major",
+      major,
+      "mm,",
+      "semi-minor",
+      minor,
+      "mm,",
+      "orientation",
+      angle,
+      "deg",
+      "(95%)",
+    ] => :at_95_percent(try major.to_int(), try minor.to_int(), try angle.to_int())
+    else => none
+  }
+}
+
+// What an ellipse's line has to say.
+pub spec fn reading_of(ellipse: Ellipse, style: Style) -> Reading {
+  plan = ellipse.plan
+  match style {
+    :one_sigma => :one_sigma(ellipse.semi_major, ellipse.semi_minor, ellipse.orientation)
+    :plan => :at_95_percent(plan.semi_major, plan.semi_minor, plan.orientation)
+  }
 }
 
 // The same, for claims on many lines at once, which can't suppose that `read_back` returns.
-pub spec fn reads_as(pasted: [u8], ellipse: Ellipse) -> Bool {
+pub spec fn reads_as(pasted: [u8], ellipse: Ellipse, style: Style) -> Bool {
   words = pasted.parts(' ')
-  words.size == 9
-    and words == [
+  unit = if style == :plan { "mm," } else { "m," }
+  words.size >= 9
+    and words[..9] == [
       "semi-major",
       words[1],
-      "m,",
+      unit,
       "semi-minor",
       words[4],
-      "m,",
+      unit,
       "orientation",
       words[7],
       "deg",
     ]
-    and is_length(words[1], ellipse.semi_major)
-    and is_length(words[4], ellipse.semi_minor)
-    and is_angle(words[7], ellipse.orientation)
+    and are_numbers_of(words[1], words[4], words[7], ellipse, style)
+    and match style {
+      :one_sigma => words.size == 9
+      :plan => words.size == 10 and words[9] == "(95%)"
+    }
+}
+
+pub spec fn are_numbers_of(
+  major: [u8],
+  minor: [u8],
+  angle: [u8],
+  ellipse: Ellipse,
+  style: Style,
+) -> Bool {
+  match style {
+    :one_sigma => is_length(major, ellipse.semi_major)
+      and is_length(minor, ellipse.semi_minor)
+      and is_angle(angle, ellipse.orientation)
+    :plan => parsed_int(major) == ellipse.plan.semi_major
+      and parsed_int(minor) == ellipse.plan.semi_minor
+      and parsed_int(angle) == ellipse.plan.orientation
+  }
 }
 
 pub spec fn is_length(word: [u8], length: Metres) -> Bool {
@@ -47,6 +101,14 @@ pub spec fn is_angle(word: [u8], angle: Degrees) -> Bool {
 // The third line of the output, which is where the ellipse is.
 pub spec fn ellipse_line(printed: [u8]) -> [u8]? { printed.parts('\n').get(2) }
 
+// Whether the second line says which ellipse it is.
+pub spec fn tells_style(printed: [u8], style: Style) -> Bool {
+  printed.parts('\n').get(1) is some(line) and match style {
+    :one_sigma => line == "error ellipse (one sigma, oriented clockwise from grid north):"
+    :plan => line == "error ellipse (95%, oriented clockwise from grid north):"
+  }
+}
+
 // Whether the output ends after the ellipse, or goes on with the right note.
 pub spec fn tells_flatness(printed: [u8], flatness: Flatness) -> Bool {
   printed.parts('\n').get(3) is some(note) and match flatness {
@@ -56,24 +118,25 @@ pub spec fn tells_flatness(printed: [u8], flatness: Flatness) -> Bool {
   }
 }
 
-pub fn Report.new(answer: Answer) -> Report {
-  claim result.flatness == answer.ellipse.flatness
-  claim read_back(result.annotation)
-    == (answer.ellipse.semi_major, answer.ellipse.semi_minor, answer.ellipse.orientation)
+pub fn Report.new(answer: Answer, style: Style) -> Report {
+  claim result.flatness == answer.ellipse.flatness and result.style == style
+  claim read_back(result.annotation) == reading_of(answer.ellipse, style)
 
   Report {
     position: "easting {answer.easting} m, northing {answer.northing} m",
-    annotation: annotation(answer.ellipse),
+    annotation: annotation(answer.ellipse, style),
     flatness: answer.ellipse.flatness,
+    style,
   }
 }
 
 pub fn Report.text(self) -> Text {
   claim ellipse_line(result) == @annotation.bytes
   claim tells_flatness(result, @flatness)
+  claim tells_style(result, @style)
 
   position = "grid position: {@position}"
-  heading = "error ellipse (one sigma, oriented clockwise from grid north):"
+  heading = ellipse_heading(@style)
   note = flatness_note(@flatness)
   proof four_lines(position, heading, @annotation, note)
   proof first_line_starts(note, "note: the covariance is close to flat")
@@ -82,18 +145,32 @@ pub fn Report.text(self) -> Text {
 }
 
 // This is plain ASCII on one line, so that it survives any drawing program's fonts and text boxes.
-pub fn annotation(ellipse: Ellipse) -> Text {
+pub fn annotation(ellipse: Ellipse, style: Style) -> Text {
   claim not result.has('\n') and not result.has(':')
-  claim reads_as(result, ellipse)
-  claim read_back(result) == (ellipse.semi_major, ellipse.semi_minor, ellipse.orientation)
+  claim reads_as(result, ellipse, style)
+  claim read_back(result) == reading_of(ellipse, style)
 
-  proof annotation_words(
-    fixed_point_text(ellipse.semi_major.units, 4),
-    fixed_point_text(ellipse.semi_minor.units, 4),
-    fixed_point_text(ellipse.orientation.units, 2),
-  )
-  "semi-major {ellipse.semi_major} m, semi-minor {ellipse.semi_minor} m, "
-    + "orientation {ellipse.orientation} deg"
+  match style {
+    :one_sigma => {
+      proof annotation_words(
+        fixed_point_text(ellipse.semi_major.units, 4),
+        fixed_point_text(ellipse.semi_minor.units, 4),
+        fixed_point_text(ellipse.orientation.units, 2),
+      )
+      "semi-major {ellipse.semi_major} m, semi-minor {ellipse.semi_minor} m, "
+        + "orientation {ellipse.orientation} deg"
+    }
+    :plan => {
+      plan = ellipse.plan
+      "semi-major {plan.semi_major} mm, semi-minor {plan.semi_minor} mm, "
+        + "orientation {plan.orientation} deg (95%)"
+    }
+  }
+}
+
+table ellipse_heading(style: Style) -> Str {
+  :one_sigma => "error ellipse (one sigma, oriented clockwise from grid north):"
+  :plan      => "error ellipse (95%, oriented clockwise from grid north):"
 }
 
 table flatness_note(flatness: Flatness) -> Str {
