@@ -1,28 +1,32 @@
 // The table that's printed for a file of points, and the text that's copied.
 part proofs/job_report
 
-import ./ellipse { Flatness }
+import ./ellipse { Ellipse, Flatness }
 import ./point { Point }
-import ./report { annotation, is_angle, is_length, reads_as }
+import ./report { Style, annotation, are_numbers_of, is_length, reads_as }
 
-const heading = "name,easting_m,northing_m,semi_major_m,semi_minor_m,orientation_deg,note"
-
-// These read the table and the copy back, for the claims.
-pub spec fn is_table_of(text: [u8], points: [Point]) -> Bool {
-  lines = text.parts('\n')
-  lines.size == points.size + 2
-    and lines[0] == heading
-    and lines[points.size + 1] == ""
-    and every at in 0..points.size { is_row_of(lines[at + 1], points[at]) }
+table heading(style: Style) -> Str {
+  :one_sigma => "name,easting_m,northing_m,semi_major_m,semi_minor_m,orientation_deg,note"
+  :plan      => "name,easting_m,northing_m,semi_major_95_mm,semi_minor_95_mm,orientation_deg,note"
 }
 
-pub spec fn is_copy_of(text: [u8], points: [Point]) -> Bool {
+// These read the table and the copy back, for the claims.
+pub spec fn is_table_of(text: [u8], points: [Point], style: Style) -> Bool {
   lines = text.parts('\n')
-  lines.size == points.size and every at in 0..points.size { is_line_of(lines[at], points[at]) }
+  lines.size == points.size + 2
+    and lines[0] == heading(style)
+    and lines[points.size + 1] == ""
+    and every at in 0..points.size { is_row_of(lines[at + 1], points[at], style) }
+}
+
+pub spec fn is_copy_of(text: [u8], points: [Point], style: Style) -> Bool {
+  lines = text.parts('\n')
+  lines.size == points.size
+    and every at in 0..points.size { is_line_of(lines[at], points[at], style) }
 }
 
 // The name is all that comes before the last six commas.
-spec fn is_row_of(row: [u8], point: Point) -> Bool {
+spec fn is_row_of(row: [u8], point: Point, style: Style) -> Bool {
   opaque
 
   cells = row.parts(',')
@@ -32,9 +36,7 @@ spec fn is_row_of(row: [u8], point: Point) -> Bool {
     and value_of(cells[..at].join(",")) == some(point.name.bytes)
     and is_length(cells[at], point.answer.easting)
     and is_length(cells[at + 1], point.answer.northing)
-    and is_length(cells[at + 2], ellipse.semi_major)
-    and is_length(cells[at + 3], ellipse.semi_minor)
-    and is_angle(cells[at + 4], ellipse.orientation)
+    and are_numbers_of(cells[at + 2], cells[at + 3], cells[at + 4], ellipse, style)
     and match ellipse.flatness {
       :not_flat => cells[at + 5] == ""
       :nearly_flat => cells[at + 5] == "close to flat"
@@ -61,48 +63,57 @@ spec fn undoubled(text: [u8]) -> [u8]? {
 }
 
 // The name is all that comes before the last colon.
-spec fn is_line_of(line: [u8], point: Point) -> Bool {
+spec fn is_line_of(line: [u8], point: Point, style: Style) -> Bool {
   opaque
 
   line.starts_with(point.name.bytes + ": ")
     and not line[point.name.size + 2..].has(':')
-    and reads_as(line[point.name.size + 2..], point.answer.ellipse, :one_sigma)
+    and reads_as(line[point.name.size + 2..], point.answer.ellipse, style)
 }
 
-pub fn printed(points: [Point]) -> Text {
+pub fn printed(points: [Point], style: Style) -> Text {
   require not points.is_empty()
-  claim is_table_of(result, points)
+  claim is_table_of(result, points, style)
 
-  rows = points.map(point => table_row(point))
+  rows = points.map(point => table_row(point, style))
   proof joined_lines(rows)
-  "{heading}\n{rows.join("\n")}\n"
+  "{heading(style)}\n{rows.join("\n")}\n"
 }
 
-pub fn copied(points: [Point]) -> Text {
+pub fn copied(points: [Point], style: Style) -> Text {
   require not points.is_empty()
-  claim is_copy_of(result, points)
+  claim is_copy_of(result, points, style)
 
-  lines = points.map(point => copied_line(point))
+  lines = points.map(point => copied_line(point, style))
   lines.join("\n")
 }
 
-fn table_row(point: Point) -> Text {
+fn table_row(point: Point, style: Style) -> Text {
   claim not result.has('\n')
-  claim is_row_of(result, point) by { unfold is_row_of(result, point) }
+  claim is_row_of(result, point, style) by { unfold is_row_of(result, point, style) }
 
   proof is_one_line(point.name)
   (answer, ellipse) = (point.answer, point.answer.ellipse)
+  (major, minor, angle) = ellipse_cells(ellipse, style)
   proof row_cells(
     name_cell(point.name),
     fixed_point_text(answer.easting.units, 4),
     fixed_point_text(answer.northing.units, 4),
-    fixed_point_text(ellipse.semi_major.units, 4),
-    fixed_point_text(ellipse.semi_minor.units, 4),
-    fixed_point_text(ellipse.orientation.units, 2),
+    major,
+    minor,
+    angle,
     note(ellipse.flatness),
   )
   "{name_cell(point.name)},{answer.easting},{answer.northing},"
-    + "{ellipse.semi_major},{ellipse.semi_minor},{ellipse.orientation},{note(ellipse.flatness)}"
+    + "{major},{minor},{angle},{note(ellipse.flatness)}"
+}
+
+fn ellipse_cells(ellipse: Ellipse, style: Style) -> (Text, Text, Text) {
+  plan = ellipse.plan
+  match style {
+    :one_sigma => ("{ellipse.semi_major}", "{ellipse.semi_minor}", "{ellipse.orientation}")
+    :plan => ("{plan.semi_major}", "{plan.semi_minor}", "{plan.orientation}")
+  }
 }
 
 // The csv library would also quote a name that starts with a byte order mark.
@@ -120,10 +131,10 @@ table note(flatness: Flatness) -> Str {
   :flat        => "flat"
 }
 
-fn copied_line(point: Point) -> Text {
+fn copied_line(point: Point, style: Style) -> Text {
   claim not result.has('\n')
-  claim is_line_of(result, point)
+  claim is_line_of(result, point, style)
 
   proof is_one_line(point.name)
-  "{point.name}: {annotation(point.answer.ellipse, :one_sigma)}"
+  "{point.name}: {annotation(point.answer.ellipse, style)}"
 }

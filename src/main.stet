@@ -148,7 +148,8 @@ claim before user.any_copy(copied) {
 // A job's table has the points that were worked out, in order, and nothing else.
 claim before io.write_stdout(printed) {
   is_single_fix()
-    or (last job.points_in returned points and job_report.is_table_of(printed, points))
+    or (last job.points_in returned points
+      and job_report.is_table_of(printed, points, asked_style()))
 }
 
 // Its copy has the names and ellipses of the table that has been printed.
@@ -156,8 +157,8 @@ claim before user.any_copy(copied) {
   is_single_fix()
     or (last job.points_in returned points
       and io.printed() is some(printed)
-      and job_report.is_table_of(printed, points)
-      and job_report.is_copy_of(copied, points))
+      and job_report.is_table_of(printed, points, asked_style())
+      and job_report.is_copy_of(copied, points, asked_style()))
 }
 
 // The points come from the whole file, with the command line's unit and grid.
@@ -235,7 +236,7 @@ fn main() -> u8 {
       return exit_refused
     }
 
-    (job_report.printed(points), job_report.copied(points))
+    (job_report.printed(points, options.style()), job_report.copied(points, options.style()))
   } else {
     answer = work_out(options) catch e {
       return stop(exit_refused, match e {

@@ -590,15 +590,60 @@ test "a job's copy that fails is reported, and the table is still printed" {
   })
 }
 
+const with_correlation = "name,latitude,longitude,sigma_north,sigma_east,correlation\n"
+
+const plan_table_heading =
+  "name,easting_m,northing_m,semi_major_95_mm,semi_minor_95_mm,orientation_deg,note\n"
+
+test "with --plan, a file's table and its copy are at 95%" {
+  file = with_correlation
+    + "A,52,5,0.03,0.04,-0.6\nB,52,5,0.03,0.04,1\n\"Pier 2, north\",52,5,3,4,0.999999\nD,52,5,0,0,0\n"
+  stdout = plan_table_heading
+    + "A,637294.3659,5762926.8129,111,52,120,\n"
+    + "B,637294.3659,5762926.8129,122,0,52,flat\n"
+    + "\"Pier 2, north\",637294.3659,5762926.8129,12237,8,52,close to flat\n"
+    + "D,637294.3659,5762926.8129,0,0,0,flat\n"
+  with_tool(() => {
+    expect run_job(file, "--plan {zone_31}") == CommandResult { stdout, stderr: copied }
+    expect Exec.stdin_of(0)
+      == "A: semi-major 111 mm, semi-minor 52 mm, orientation 120 deg (95%)\n"
+        + "B: semi-major 122 mm, semi-minor 0 mm, orientation 52 deg (95%)\n"
+        + "Pier 2, north: semi-major 12237 mm, semi-minor 8 mm, orientation 52 deg (95%)\n"
+        + "D: semi-major 0 mm, semi-minor 0 mm, orientation 0 deg (95%)"
+  })
+}
+
+test "a plan's table is rounded once, from the unrounded ellipses" {
+  file = with_correlation
+    + "Round,52,5,0.008,0.0083,0\nOval,52,5,0.00997,0.01004,0\n"
+    + "Once,52,5,0.012,0.009,0.264\nThin,52,2,0.01,0.0001,0.3\n"
+  stdout = plan_table_heading
+    + "Round,637294.3659,5762926.8129,20,20,0,\n"
+    + "Oval,637294.3659,5762926.8129,25,24,88,\n"
+    + "Once,637294.3659,5762926.8129,30,20,19,\n"
+    + "Thin,431350.2951,5761510.3166,24,0,1,\n"
+  with_tool(() => {
+    expect run_job(file, "--plan {zone_31} --no-copy") == CommandResult { stdout }
+  })
+}
+
+test "with --plan, a bad row still stops the table" {
+  with_tool(() => {
+    write_file("job.csv", "{with_correlation}A,52,5,0.03,0.04,-0.6\nB,52,5,-0.03,0.04,0\n")
+    expect_refusal("--points job.csv --plan {zone_31}", 1, "line 3: a sigma is negative")
+  })
+}
+
 // Some of these are out of range, too far from the meridian, or no covariance.
 data DrawnPoint { latitude: i8, longitude: i8, factor: (i8, i8, i8), asymmetry: u8 }
 type DrawnJob = List<DrawnPoint> where 1 <= it.size <= 6
 
 test "each row is what its point gets in a run of its own" (points: DrawnJob, unit: Unit) {
-  options = "{zone_31} --false-northing -7 --unit {unit.name}"
+  (flag, heading) = each(("", table_heading), (" --plan", plan_table_heading))
+  options = "{zone_31} --false-northing -7 --unit {unit.name}{flag}"
   with_tool(() => {
     var all_rows: Text = with_covariance, good_rows: Text = with_covariance
-    var stdout: Text = table_heading, annotations = List<Text>(), bad_lines = List<Text>()
+    var stdout: Text = heading, annotations = List<Text>(), bad_lines = List<Text>()
     for index, point in points {
       (a, b, c) = (Int(point.factor.0), Int(point.factor.1), Int(point.factor.2))
       lon_lat = if point.asymmetry == 1 { a * b + 1 } else { a * b }

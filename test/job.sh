@@ -10,10 +10,10 @@ for name in pbcopy wl-copy xclip xsel; do
 done
 export PATH="$PWD/stand-ins:$PATH" DISPLAY=:0 LC_ALL=C
 
-# Runs the job in the file that follows the expected exit code.
+# Runs the job in the file that follows the expected exit code, with any flag after that.
 expect_exit() {
   code=0
-  "$PROGRAM" --points "$2" --central-meridian 3 --scale 0.9996 --false-easting 500000 \
+  "$PROGRAM" --points "$2" ${3-} --central-meridian 3 --scale 0.9996 --false-easting 500000 \
     > out 2> err || code=$?
   if [ "$code" != "$1" ]; then
     echo "$2: expected exit code $1, but got $code: $(head -3 err)"
@@ -39,6 +39,25 @@ awk -F, 'NR > 1 {
 }' out > annotations
 cmp annotations clipboard
 
+# A plan has the same names, positions and notes. The other table's axes are within 0.05 mm of the
+# exact ones, which is 0.123 mm at 95%.
+mv out one-sigma
+rm clipboard
+expect_exit 0 job.csv --plan
+[ "$(tail -1 out)" = P100000,637294.3659,5762926.8129,111,52,120, ]
+paste -d, one-sigma out | awk -F, '
+  function is_far(metres, mm) { return (metres * 2447.7468 - mm) ^ 2 > 0.623 ^ 2 }
+  NR > 1 && ($1 != $8 || $2 != $9 || $3 != $10 || $7 != $14 || is_far($4, $11) || is_far($5, $12)) {
+    print "the tables disagree: " $0
+    exit 1
+  }'
+awk -F, 'NR > 1 {
+  printf "%s%s: semi-major %s mm, semi-minor %s mm, ", between, $1, $4, $5
+  printf "orientation %s deg (95%%)", $6
+  between = "\n"
+}' out > annotations
+cmp annotations clipboard
+
 # All but the last of these rows are bad, and none of their reports is dropped.
 cat bad.csv | expect_exit 1 -
 [ ! -s out ]
@@ -57,5 +76,5 @@ if [ -c /dev/full ]; then
   expect_exit 3 job.csv
 fi
 
-# Only the first run copied anything.
+# None of the runs that failed copied anything.
 cmp annotations clipboard
