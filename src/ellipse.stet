@@ -118,6 +118,7 @@ pub fn propagate(covariance: Covariance, jacobian: Jacobian) -> Ellipse {
 fn Axes.on_plan(self, flatness: Flatness) -> PlanEllipse {
   proved require 0.0 <= @semi_minor <= @semi_major <= 1e15
 
+  proof plan_rounding_keeps_order(@semi_minor, @semi_major)
   semi_major = to_plan_millimetres(@semi_major)
   semi_minor = if flatness == :flat { 0 } else { to_plan_millimetres(@semi_minor) }
   orientation = if semi_minor == semi_major { 0 } else { to_orientation(@direction, 1) }
@@ -232,6 +233,8 @@ pub fn to_metres(length: F64) -> Metres? {
 
 // Takes an axis of one sigma, in metres.
 fn to_plan_millimetres(length: F64) -> Int {
+  claim if length.abs() <= 1e8 { is_at_95_percent(result, length) }
+
   (length * (sigmas_at_95_percent * 1e3)).round().to_int()
     else panic("an axis that fits in tenths of a millimetre fits in millimetres at 95%")
 }
@@ -253,6 +256,15 @@ proof fn rounding_keeps_order(shorter: F64, longer: F64) {
   prove if 0.0 <= shorter <= longer { 0.0 <= shorter * 1e4 <= longer * 1e4 }
 
   whole_numbers_keep_order(shorter * 1e4, longer * 1e4)
+}
+
+proof fn plan_rounding_keeps_order(shorter: F64, longer: F64) {
+  require 0.0 <= shorter <= longer <= 1e15
+  claim 0 <= to_plan_millimetres(shorter) <= to_plan_millimetres(longer)
+
+  factor = sigmas_at_95_percent * 1e3
+  prove 0.0 <= shorter * factor <= longer * factor
+  whole_numbers_keep_order(shorter * factor, longer * factor)
 }
 
 proof fn whole_numbers_keep_order(x: F64, y: F64) {

@@ -14,7 +14,7 @@ table heading(style: Style) -> Str {
 pub spec fn is_table_of(text: [u8], points: [Point], style: Style) -> Bool {
   lines = text.parts('\n')
   lines.size == points.size + 2
-    and lines[0] == heading(style)
+    and is_heading_of(lines[0], style)
     and lines[points.size + 1] == ""
     and every at in 0..points.size { is_row_of(lines[at + 1], points[at], style) }
 }
@@ -23,6 +23,14 @@ pub spec fn is_copy_of(text: [u8], points: [Point], style: Style) -> Bool {
   lines = text.parts('\n')
   lines.size == points.size
     and every at in 0..points.size { is_line_of(lines[at], points[at], style) }
+}
+
+spec fn is_heading_of(line: [u8], style: Style) -> Bool {
+  match style {
+    :one_sigma => line == "name,easting_m,northing_m,semi_major_m,semi_minor_m,orientation_deg,note"
+    :plan =>
+      line == "name,easting_m,northing_m,semi_major_95_mm,semi_minor_95_mm,orientation_deg,note"
+  }
 }
 
 // The name is all that comes before the last six commas.

@@ -162,6 +162,11 @@ pub fn annotation(ellipse: Ellipse, style: Style) -> Text {
     }
     :plan => {
       plan = ellipse.plan
+      proof plan_annotation_words(
+        signed_decimal(plan.semi_major),
+        signed_decimal(plan.semi_minor),
+        signed_decimal(plan.orientation),
+      )
       "semi-major {plan.semi_major} mm, semi-minor {plan.semi_minor} mm, "
         + "orientation {plan.orientation} deg (95%)"
     }

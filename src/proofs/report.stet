@@ -31,6 +31,42 @@ proof fn annotation_words(major: [u8], minor: [u8], angle: [u8]) {
     == a + " " + b + " " + c
 }
 
+proof fn plan_annotation_words(major: [u8], minor: [u8], angle: [u8]) {
+  require not major.has(' '), not minor.has(' '), not angle.has(' ')
+  claim (
+    "semi-major " + major + " mm, semi-minor " + minor + " mm, orientation " + angle + " deg (95%)"
+  ).parts(' ')
+    == [
+      "semi-major",
+      major,
+      "mm,",
+      "semi-minor",
+      minor,
+      "mm,",
+      "orientation",
+      angle,
+      "deg",
+      "(95%)",
+    ]
+
+  three_words("semi-major", major, "mm,")
+  three_words("semi-minor", minor, "mm,")
+  three_words("orientation", angle, "deg")
+  a = "semi-major".bytes + " " + major + " " + "mm,"
+  b = "semi-minor".bytes + " " + minor + " " + "mm,"
+  c = "orientation".bytes + " " + angle + " " + "deg"
+  parts_join(a + " " + b, ' ', c)
+  parts_join(a + " " + b + " " + c, ' ', "(95%)")
+  prove "semi-major "
+      + major
+      + " mm, semi-minor "
+      + minor
+      + " mm, orientation "
+      + angle
+      + " deg (95%)"
+    == a + " " + b + " " + c + " " + "(95%)"
+}
+
 proof fn three_words(label: [u8], number: [u8], unit: [u8]) {
   require not label.has(' '), not number.has(' '), not unit.has(' ')
   claim (label + " " + number + " " + unit).parts(' ') == [label, number, unit]
