@@ -1,7 +1,7 @@
 # Notes
 
 ## Open questions
-None.
+- **Should `--plan` refuse an ellipse that's thousands of kilometres long?** At that size, the last digits of the projection and of a float come to more than half a millimetre, so rule 9 can't be kept together with rule 10. It's printed, as it is without the flag.
 
 ## Rules that must always hold
 1. The ellipse is my covariance as it lies on the grid, stretched and turned as the projection is at my fix.
@@ -31,7 +31,7 @@ None.
 - The poles are accepted. Longitude moves nothing there, so in an angular unit the ellipse is a line. In metres it keeps its width, with north and east as they are just short of the pole on the given longitude.
 - A longitude may be from -360 to 360, and the scale has to be above 0.
 - An axis or a grid coordinate beyond about 9e14 m is refused as too large. That's the axis of one sigma, with `--plan` too.
-- An option that's given twice is a mistake.
+- An option with a value that's given twice is a mistake. A flag may be repeated.
 
 ### In a file of points
 - A file with semicolons or tabs between its cells is refused.

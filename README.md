@@ -41,38 +41,54 @@ A name is any text that isn't empty and has no control character. Names may repe
 - The copy has a line for each point, such as `A: semi-major 0.0453 m, semi-minor 0.0212 m, orientation 120.46 deg`.
 - A row is bad if it has more or fewer cells than the header, a bad name or sigma, or values that a single run wouldn't take. Each is reported on standard error, with the line on which it starts. The command then prints no table, copies nothing and exits with 1. So it does if the file can't be read, has no points, mixes the two sets, or lacks or repeats a column.
 
+## The ellipse as it goes on a plan
+`--plan` gives the ellipse at 95%, in whole millimetres and whole degrees, for a single fix or a file.
+
+    $ tmp/main 48.8582 2.2945 --covariance 4e-14 1e-14 1e-14 9e-14 --plan \
+        --central-meridian 3 --scale 0.9996 --false-easting 500000
+    grid position: easting 448251.7952 m, northing 5411932.6777 m
+    error ellipse (95%, oriented clockwise from grid north):
+    semi-major 58 mm, semi-minor 49 mm, orientation 44 deg (95%)
+    copied the semi-axes and orientation to the clipboard
+
+- Both semi-axes are multiplied by the square root of -2 ln 0.05, about 2.4477. The three numbers are rounded once, from the unrounded ellipse. If the axes are then the same, the orientation is 0.
+- A table has them in the same places, with the axes under `semi_major_95_mm` and `semi_minor_95_mm`. Each line of its copy is such as `P1: semi-major 58 mm, semi-minor 49 mm, orientation 44 deg (95%)`.
+- The grid position, the notes on flatness, what's refused and the exit codes don't change. So a minor axis that merely rounds to 0 mm isn't called flat.
+
 ## What's proved
 The proofs are about runs that don't panic. They take the covariance's signs, zeros and symmetry from its typed digits, and everything else from the nearest 64-bit floats. "In range" below means that each variance is zero, or from 1e-50 to 1e50. That's a limit of the proofs, and not of the program.
 
-The first five points are about a single fix. The next two hold for a file's points as well.
+The first five points are about a single fix. The next three hold for a file's points as well. All that's said of a fix or a file holds with and without `--plan`, unless it says otherwise.
 
 - **Refusals.** If the covariance isn't symmetric or has a negative variance on its diagonal, the command exits with 1. So it does for a variance of zero with an off-diagonal entry that isn't zero, and for a covariance in range whose correlation is beyond ±1.000011. Whenever it exits with 1 or 2, it has printed no ellipse and copied nothing.
 - **A valid covariance gets its ellipse.** If it's symmetric and in range, with variances of at most 1e10 and a correlation within ±1.000009, the command writes out an ellipse, unless the projection refuses the fix or gives enormous numbers. When the projection does that is only tested.
-- **The printed numbers.** The semi-major axis is at least the semi-minor, neither is negative, and the orientation is at least 0 and less than 180. They're held as exact decimals, so none can be a NaN, and each is printed between its own label and unit.
+- **The printed numbers.** The semi-major axis is at least the semi-minor, neither is negative, and the orientation is at least 0 and less than 180. They're held as exact decimals, so none can be a NaN, and each is printed between its own label and unit. With `--plan` they're a plan's whole numbers, and the orientation is 0 if the axes are the same. The line above them says 95% with `--plan`, and one sigma without.
 - **Flat covariances.** If a covariance in range is singular, its printed minor axis is zero, and the note says that it's flat. One in range whose correlation is more than 1e-14 short of ±1 is never called flat. An ellipse that's found to be close to flat gets that note, and any other gets none.
-- **The copy.** What's copied is the whole line on which the ellipse was printed, and it reads back as exactly those three values. After printing an ellipse, the command always tries the copy, and only exits with 0 if the clipboard reported success. With `--no-copy`, nothing is copied.
-- **The size of the axes.** Before they're rounded, they're those of the covariance as the Jacobian carries it. Their squares add up to its trace, and they multiply to the root of its determinant, each to within 2e-9 m². Rounding moves each by at most 0.0501 mm, apart from a singular covariance's minor axis, which is set to zero. That's proved for sigmas of up to 2 arcseconds, and a Jacobian of up to 2e7 m per radian, as it is at a scale near 1. In metres, it's for sigmas of up to 60 m, and a Jacobian of up to 3. It starts from the sigmas and the correlation, and takes the Jacobian as given.
+- **The copy.** What's copied is the whole line on which the ellipse was printed, and it reads back as exactly those three values. It ends with `(95%)` just when they're a plan's. After printing an ellipse, the command always tries the copy, and only exits with 0 if the clipboard reported success. With `--no-copy`, nothing is copied.
+- **The size of the axes.** Before they're rounded, they're those of the covariance as the Jacobian carries it. Their squares add up to its trace, and they multiply to the root of its determinant, each to within 2e-9 m². Without `--plan`, rounding moves each by at most 0.0501 mm, apart from a singular covariance's minor axis, which is set to zero. That's proved for sigmas of up to 2 arcseconds, and a Jacobian of up to 2e7 m per radian, as it is at a scale near 1. In metres, it's for sigmas of up to 60 m, and a Jacobian of up to 3. It starts from the sigmas and the correlation, and takes the Jacobian as given.
+- **A plan's axes.** Within those same limits, each is within 0.501 mm of the unrounded axis times 2.4477468306808165, apart from a singular covariance's minor axis, which is zero. That leaves a micron for the floats' own rounding.
 - **Close to flat.** Within those same limits, take an ellipse whose semi-major axis is at least a micron, and whose covariance isn't singular. It's found to be close to flat if its minor axis is at most 0.0031 of its major, and never if it's 0.0032 or more.
 
 These are about a file. They start from its rows and cells, since splitting it into those is only tested.
 
-- **No point is lost, added or moved.** The table has one row for each of the file's rows after the header, in the same order. It has that row's name, and the position, ellipse and note that a single run's code gives for the numbers in that row's own columns.
+- **No point is lost, added or moved.** The table has one row for each of the file's rows after the header, in the same order. It has that row's name, and the position, ellipse and note that a single run's code gives for the numbers in that row's own columns. Its header and its ellipses are a plan's just when `--plan` is given.
 - **Bad rows.** A table is only printed if every row has as many cells as the header, and a fix and a covariance or sigmas that are accepted. Otherwise the command exits with 1, and prints and copies nothing. The rows that it lists as bad are just those that give no point, in order.
 - **The header.** One that's accepted has each column that it needs just once, and none from the other set.
 - **Sigmas.** A negative sigma is refused, as is a correlation whose nearest float is beyond ±1.00001. Other sigmas with a correlation short of that limit make a covariance in metres. It's flat if a sigma is zero or the correlation reaches ±1. Otherwise it has the typed correlation, unless that's within 1e-14 of ±1.
-- **The copy.** It's made at most once, after the table is printed. Its lines read back as exactly the table's names and ellipses, in order. As for a single fix, it's always tried unless `--no-copy` rules it out, and the command only exits with 0 if it succeeded.
+- **The copy.** It's made at most once, after the table is printed. Its lines read back as exactly the table's names and ellipses, in order, and end with `(95%)` just when those are a plan's. As for a single fix, it's always tried unless `--no-copy` rules it out, and the command only exits with 0 if it succeeded.
 
 ## What's only tested
 - The projection and its derivatives, against the exact projection in reference/exact.py on both sides of the globe, and against differences. That includes the Jacobian per metre, at the poles too, and choosing it for a covariance in metres.
 - That the projection accepts any fix within 60 degrees of longitude of the central meridian, or at least 30.2 degrees from the equator. Also that its numbers aren't enormous at a scale of up to 50, with false offsets of up to 1e14 m.
-- The orientation, the grid position, the axes of a larger ellipse, and turning the matrix and its unit into sigmas and a correlation. The whole command is compared with the exact answers in reference/cases.txt, which reference/cases.py writes.
+- The orientation and its rounding, the grid position, the axes of a larger ellipse, and turning the matrix and its unit into sigmas and a correlation. The whole command is compared with the exact answers in reference/cases.txt, which reference/cases.py writes, with and without `--plan`.
+- That a run with `--plan` has the same grid position, notes, refusals and exit code as one without.
 - Deciding that a larger or smaller ellipse is close to flat, and recognising a covariance that's singular as it's typed, but not quite once it's read as floats.
 - Reading an entry's sign and digits from its text, and the sigmas and correlation of a covariance that isn't in range.
 - That each argument reaches its place, and the easting and northing their labels.
 - Splitting a file into rows and cells, counting its lines, and writing out the reports of what's bad.
 - That a good header and a good row are accepted. Generated jobs are compared with a single run for each of their points.
 - A correlation whose nearest float is that of ±1.00001, and that a name is only quoted where it has to be.
-- That a job of 100,000 points is done in good time. It takes less than a second, and about 50 MB.
+- That a job of 100,000 points is done in good time. It takes less than a second, and about 50 MB, with or without `--plan`.
 - That the copy reaches the clipboard program. The tests use stand-ins for those.
 
 ## What's checked at run time
