@@ -50,7 +50,7 @@ pub spec fn reading_of(ellipse: Ellipse, style: Style) -> Reading {
   }
 }
 
-// The same, for claims on many lines at once, which can't suppose that `read_back` returns.
+// Whether a line says that, for claims on many lines, which can't suppose that `read_back` returns.
 pub spec fn reads_as(pasted: [u8], ellipse: Ellipse, style: Style) -> Bool {
   words = pasted.parts(' ')
   unit = if style == :plan { "mm," } else { "m," }
@@ -94,7 +94,7 @@ pub spec fn is_length(word: [u8], length: Metres) -> Bool {
   word.utf8() is some(text) and Metres.read(text) == length
 }
 
-pub spec fn is_angle(word: [u8], angle: Degrees) -> Bool {
+spec fn is_angle(word: [u8], angle: Degrees) -> Bool {
   word.utf8() is some(text) and Degrees.read(text) == angle
 }
 
