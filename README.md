@@ -56,26 +56,32 @@ A name is any text that isn't empty and has no control character. Names may repe
 - The grid position, the notes on flatness, what's refused and the exit codes don't change. So a minor axis that merely rounds to 0 mm isn't called flat.
 
 ## What's proved
-The proofs are about runs that don't panic. They take the covariance's signs, zeros and symmetry from its typed digits, and everything else from the nearest 64-bit floats. "In range" below means that each variance is zero, or from 1e-50 to 1e50. That's a limit of the proofs, and not of the program.
+The proofs cover what's refused, the step from sigmas and a correlation to the axes, and what's printed and copied. **That the ellipse is the right one for your fix is only partly proved.** The projection, turning a matrix and its unit into sigmas and a correlation, and the orientation's value are only tested.
 
-The first five points are about a single fix. The next three hold for a file's points as well. All that's said of a fix or a file holds with and without `--plan`, unless it says otherwise.
+The rules hold with and without `--plan`, unless they say otherwise, in any run that doesn't panic. They take a covariance's signs, zeros and symmetry from its typed digits, and everything else from the nearest 64-bit floats. A covariance is "in range" if each variance is zero, or from 1e-50 to 1e50. That's a limit of the proofs, and not of the program.
 
-- **Refusals.** If the covariance isn't symmetric or has a negative variance on its diagonal, the command exits with 1. So it does for a variance of zero with an off-diagonal entry that isn't zero, and for a covariance in range whose correlation is beyond ±1.000011. Whenever it exits with 1 or 2, it has printed no ellipse and copied nothing.
-- **A valid covariance gets its ellipse.** If it's symmetric and in range, with variances of at most 1e10 and a correlation within ±1.000009, the command writes out an ellipse, unless the projection refuses the fix or gives enormous numbers. When the projection does that is only tested.
-- **The printed numbers.** The semi-major axis is at least the semi-minor, neither is negative, and the orientation is at least 0 and less than 180. They're held as exact decimals, so none can be a NaN, and each is printed between its own label and unit. With `--plan` they're a plan's whole numbers, and the orientation is 0 if the axes are the same. The line above them says 95% with `--plan`, and one sigma without.
-- **Flat covariances.** If a covariance in range is singular, its printed minor axis is zero, and the note says that it's flat. One in range whose correlation is more than 1e-14 short of ±1 is never called flat. An ellipse that's found to be close to flat gets that note, and any other gets none.
-- **The copy.** What's copied is the whole line on which the ellipse was printed, and it reads back as exactly those three values. It ends with `(95%)` just when they're a plan's. After printing an ellipse, the command always tries the copy, and only exits with 0 if the clipboard reported success. With `--no-copy`, nothing is copied.
-- **The size of the axes.** Before they're rounded, they're those of the covariance as the Jacobian carries it. Their squares add up to its trace, and they multiply to the root of its determinant, each to within 2e-9 m². Without `--plan`, rounding moves each by at most 0.0501 mm, apart from a singular covariance's minor axis, which is set to zero. That's proved for sigmas of up to 2 arcseconds, and a Jacobian of up to 2e7 m per radian, as it is at a scale near 1. In metres, it's for sigmas of up to 60 m, and a Jacobian of up to 3. It starts from the sigmas and the correlation, and takes the Jacobian as given.
-- **A plan's axes.** Within those same limits, each is within 0.501 mm of the unrounded axis times 2.4477468306808165, apart from a singular covariance's minor axis, which is zero. That leaves a micron for the floats' own rounding.
-- **Close to flat.** Within those same limits, take an ellipse whose semi-major axis is at least a micron, and whose covariance isn't singular. It's found to be close to flat if its minor axis is at most 0.0031 of its major, and never if it's 0.0032 or more.
+### A single fix
+- **Refusals.** The command exits with 1 if the covariance isn't symmetric, has a negative variance on its diagonal, or has a variance of zero and an off-diagonal entry that isn't zero. So it does for one in range whose correlation is beyond ±1.000011. Whenever it exits with 1 or 2, it has printed no ellipse and copied nothing.
+- **A valid covariance gets its ellipse.** That's one that's symmetric and in range, with variances of at most 1e10 and a correlation within ±1.000009. The exception is where the projection refuses the fix or gives enormous numbers, and when it does that is only tested.
+- **The printed numbers.** The semi-major axis is at least the semi-minor, neither is negative, and the orientation is at least 0 and less than 180. None is a NaN, and each stands between its own label and unit. With `--plan` they're whole numbers, and the orientation is 0 if the axes are the same. The line above them says 95% with `--plan`, and one sigma without.
+- **Flat covariances.** A singular covariance in range gets a minor axis of zero, and the note that it's flat. One in range whose correlation is more than 1e-14 short of ±1 is never called flat. Any ellipse that isn't flat has a note just when it's found to be close to flat.
+- **The copy.** It's the whole line on which the ellipse was printed, and reads back as exactly those three values. It ends with `(95%)` just when `--plan` is given. Once an ellipse is printed, the copy is always tried, and the command only exits with 0 if the clipboard reported success. With `--no-copy`, nothing is copied.
 
-These are about a file. They start from its rows and cells, since splitting it into those is only tested.
+### The axes, for a single fix or a file
+These start from the sigmas, the correlation and the projection's stretch at the fix (its Jacobian), and take those as right. They're proved for sigmas of up to 2 arcseconds or 60 m, at a scale near 1: a stretch of up to 2e7 m per radian, or 3 m per metre.
 
-- **No point is lost, added or moved.** The table has one row for each of the file's rows after the header, in the same order. It has that row's name, and the position, ellipse and note that a single run's code gives for the numbers in that row's own columns. Its header and its ellipses are a plan's just when `--plan` is given.
-- **Bad rows.** A table is only printed if every row has as many cells as the header, and a fix and a covariance or sigmas that are accepted. Otherwise the command exits with 1, and prints and copies nothing. The rows that it lists as bad are just those that give no point, in order.
+- **Before rounding,** each axis is within 0.1 mm of the true one. That follows from two sums: the axes' squares add up to the trace of the covariance on the grid, and the axes multiply to the root of its determinant, each to within 2e-9 m². That they're closer than this is only tested, and the next two rules start from these unrounded axes.
+- **Rounding** moves an axis by at most 0.0501 mm. With `--plan`, each is within 0.501 mm of the unrounded axis times 2.4477468306808165. Either way, a singular covariance's minor axis is just set to zero.
+- **Close to flat.** An ellipse is found to be close to flat if its minor axis is at most 0.0031 of its major, and never if it's 0.0032 or more. That's for a covariance that isn't singular, and a semi-major axis of at least a micron.
+
+### A file
+These start from the file's rows and cells, since splitting it into those is only tested. So is that a good header and a good row are accepted.
+
+- **No point is lost, added or moved.** The table has one row for each row after the header, in the same order. Each has that row's name, and the position, ellipse and note that a single run's code gives for that row's numbers. The table's header and ellipses are a plan's just when `--plan` is given.
+- **Bad rows.** A table is only printed if every row has as many cells as the header, and its fix and its errors are accepted. Otherwise the command exits with 1, prints no table and copies nothing. The rows that it lists as bad are just those that give no point, in order.
 - **The header.** One that's accepted has each column that it needs just once, and none from the other set.
-- **Sigmas.** A negative sigma is refused, as is a correlation whose nearest float is beyond ±1.00001. Other sigmas with a correlation short of that limit make a covariance in metres. It's flat if a sigma is zero or the correlation reaches ±1. Otherwise it has the typed correlation, unless that's within 1e-14 of ±1.
-- **The copy.** It's made at most once, after the table is printed. Its lines read back as exactly the table's names and ellipses, in order, and end with `(95%)` just when those are a plan's. As for a single fix, it's always tried unless `--no-copy` rules it out, and the command only exits with 0 if it succeeded.
+- **Sigmas.** A negative sigma is refused, and so is a correlation beyond ±1.00001. Other sigmas, with a correlation short of that limit, are accepted as metres. They're flat if a sigma is zero or the correlation reaches ±1. Otherwise the correlation is used as it's typed, unless it's within 1e-14 of ±1.
+- **The copy.** It's made at most once, after the table is printed. Its lines read back as exactly the table's names and ellipses, in order, and end with `(95%)` just when `--plan` is given. The rules on trying the copy, the exit code and `--no-copy` are as for a single fix.
 
 ## What's only tested
 - The projection and its derivatives, against the exact projection in reference/exact.py on both sides of the globe, and against differences. That includes the Jacobian per metre, at the poles too, and choosing it for a covariance in metres.
