@@ -677,3 +677,14 @@ test "each row is what its point gets in a run of its own" (points: DrawnJob, un
     }
   })
 }
+
+test "a column is found under a title that has unseen characters at its ends" {
+  file = "\u{feff}\u{feff}Correlation\u{a0},name\t,latitude,longitude,sigma_north,sigma_east\n"
+    + "0.9,A,52,5,0.03,0.04\n"
+  stdout = "{plan_table_heading}A,637294.3659,5762926.8129,120,26,52,\n"
+  with_tool(() => {
+    for input in [file, with_correlation.replace("\n", "\u{a0}\n") + "A,52,5,0.03,0.04,0.9\n"] {
+      expect run_job(input, "--plan {zone_31} --no-copy") == CommandResult { stdout }
+    }
+  })
+}
