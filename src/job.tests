@@ -63,3 +63,31 @@ test "whatever follows a good row, the file gets its points or a complaint" (tai
 
   expect points[0].name == "A"
 }
+
+type Blank = space | tab | no_break_space | byte_order_mark
+
+table Blank.text(self) -> Str {
+  :space           => " "
+  :tab             => "\t"
+  :no_break_space  => "\u{a0}"
+  :byte_order_mark => "\u{feff}"
+}
+
+fn padded(text: Str, padding: (List<Blank>, List<Blank>)) -> Text {
+  [padding.0, padding.1].map(blanks => blanks.map(blank => blank.text()).join("")).join(text)
+}
+
+test "blanks at the ends of a title change nothing, inside its quotes or outside" (
+  inside: (List<Blank>, List<Blank>),
+  outside: (List<Blank>, List<Blank>),
+) {
+  titles: List<Text> = ["correlation", "name", "latitude", "longitude", "sigma_north", "sigma_east"]
+  row = "\r\n0.9,A,52,5,0.03,0.04\r\n"
+  expected = points_in(titles.join(",") + row, :degrees, zone_31)
+  for title in titles {
+    for quote in ["", "\""] {
+      typed = padded("{quote}{padded(title, inside)}{quote}", outside)
+      expect points_in(titles.join(",").replace(title, typed) + row, :degrees, zone_31) == expected
+    }
+  }
+}
