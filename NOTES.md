@@ -36,9 +36,9 @@
 ### In a file of points
 - A file with semicolons or tabs between its cells is refused.
 - A name stays as it's typed, even one such as `=A1` that a spreadsheet would run as a formula. So it's the `(95%)` at the end of a copied line that says it's at 95%, and not one in its name.
-- The header is the first row that isn't empty. A column that's ignored may be repeated, or have no name.
+- The header is the first row that isn't empty. In it and above it, any tab, no-break space or byte order mark counts as a space, so it's ignored outside a title's quotes too. A column that's ignored may be repeated, or have no name.
 - `correlation` belongs to the sigmas' set, so it can't go with a covariance. Where that column is there, an empty cell in it is bad. A sigma of zero goes with any correlation that's within the limit.
-- Spaces around a value are ignored both inside and outside its quotes. A tab or a no-break space is part of the value, but for a tab outside its quotes.
+- Spaces around a value are ignored both inside and outside its quotes. Below the header, a tab or a no-break space is part of the value, but for a tab outside its quotes.
 - A control character is one from U+0000 to U+001F, or from U+007F to U+009F.
 - A line ends with LF or CR LF. A CR by itself, outside quotes, makes its row bad.
 - A quote in a cell that isn't quoted is broken quoting. The reading ends at broken quoting, after the bad rows above it have been reported. It goes on past a row that isn't UTF-8.

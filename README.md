@@ -31,7 +31,7 @@ It exits with 1 if the input is refused, 2 for a mistake in the command line, 3 
     B,637294.3659,5762926.8129,0.0500,0.0000,51.55,flat
     copied the semi-axes and orientation to the clipboard
 
-The file is UTF-8 CSV, as a spreadsheet saves it. Empty lines, rows of empty cells and spaces around a value are ignored. The first row names the columns, in any order and letter case. It needs `name`, `latitude`, `longitude` and just one of these sets, and other columns are ignored:
+The file is UTF-8 CSV, as a spreadsheet saves it. Empty lines, rows of empty cells and spaces around a value are ignored. The first row names the columns, in any order and letter case. Tabs, no-break spaces and byte order marks at either end of a title are ignored too. It needs `name`, `latitude`, `longitude` and just one of these sets, and other columns are ignored:
 - `lat_lat`, `lat_lon`, `lon_lat` and `lon_lon`: the covariance, in the square of `--unit`.
 - `sigma_north` and `sigma_east`, which are always in metres and can't be negative, and optionally `correlation`, which is 0 without that column.
 

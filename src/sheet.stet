@@ -14,7 +14,8 @@ pub fn rows(file: [u8]) -> List<Row> {
   })
 
   for line in file.split_inclusive('\n') {
-    match reader.add_line(line) {
+    is_header = found.is_empty()
+    match reader.add_line(if is_header { with_plain_spaces(line) } else { line }) {
       :need_input => {}
       :row => {
         cells: List<Text> = reader.row.map(cell => copy cell.trim_chars(" "))
@@ -36,4 +37,10 @@ pub fn rows(file: [u8]) -> List<Row> {
   }
 
   found
+}
+
+// In the header, tabs, no-break spaces and byte order marks count as spaces. They're replaced
+// before the line is split, since they may stand outside a title's quotes.
+fn with_plain_spaces(line: [u8]) -> List<u8> {
+  line.replace("\t", " ").replace("\u{a0}", " ").replace("\u{feff}", " ")
 }

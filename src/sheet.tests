@@ -7,7 +7,14 @@ test "a spreadsheet's byte order mark, CR LF and quotes are undone" {
 }
 
 test "spaces around a value are dropped, inside its quotes or outside, and nothing else is" {
-  expect rows(" a b , \" c,d \" ,\te,\"f\n\"") == [row(1, ["a b", "c,d", "\te", "f\n"])]
+  expect rows("title\n a b , \" c,d \" ,\te,\"f\n\",\u{a0}g\u{feff}")
+    == [row(1, ["title"]), row(2, ["a b", "c,d", "\te", "f\n", "\u{a0}g\u{feff}"])]
+}
+
+test "in the header and above it, tabs, no-break spaces and byte order marks are spaces" {
+  blank = each("\t", "\u{a0}", "\u{feff}")
+  expect rows("\u{feff}{blank}\n{blank}a{blank}b,\"c\n{blank}\"{blank}\n{blank}\n")
+    == [row(2, ["a b", "c\n"]), row(4, [blank])]
 }
 
 test "empty rows are left out, but their lines count, as do those inside a cell" {
