@@ -688,3 +688,21 @@ test "a column is found under a title that has unseen characters at its ends" {
     }
   })
 }
+
+const warning = "error-ellipse: warning: "
+
+fn no_correlation_warning(titles: Str) -> Text {
+  "{warning}there's no correlation column, so the correlation is taken as 0. "
+    + "These columns are ignored: {titles}\n"
+}
+
+test "a correlation under another name isn't used, and gets a warning" {
+  title = each("corr", "rho")
+  file = "name,latitude,longitude,sigma_north,sigma_east,{title}\nA,52,5,0.03,0.04,0.9\n"
+  with_tool(() => {
+    expect run_job(file, "--plan {zone_31} --no-copy") == CommandResult {
+      stdout: "{plan_table_heading}A,637294.3659,5762926.8129,98,73,88,\n",
+      stderr: no_correlation_warning("\"{title}\""),
+    }
+  })
+}
