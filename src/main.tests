@@ -706,3 +706,58 @@ test "a correlation under another name isn't used, and gets a warning" {
     }
   })
 }
+
+// Returns the run's warnings, which have to be the same with or without --plan and --no-copy.
+fn warnings_of(arguments: Str) -> List<Text> {
+  runs = ["", " --plan", " --no-copy", " --plan --no-copy"].map(flags => {
+    lines = run_command("{arguments}{flags}").stderr.lines().map(line => "{line}\n")
+    lines.filter(line => line.starts_with(warning))
+  })
+
+  expect runs.all(warnings => warnings == runs[0])
+  runs[0]
+}
+
+// The exit code, the output and what's copied, none of which a warning may change.
+fn outcome_of(arguments: Str) -> (Int, Text, Text?) {
+  earlier_copies = Exec.calls.size
+  result = run_command(arguments)
+  is_copied = Exec.calls.size > earlier_copies
+  (result.exit_code, result.stdout, if is_copied { Exec.stdin_of(earlier_copies) } else { none })
+}
+
+table ErrorsAs | header: Str      | cells: Str {
+  matrix       | with_covariance  | "4e-14,1e-14,1e-14,9e-14"
+  sigmas       | with_sigmas      | "0.03,0.04"
+  correlated   | with_correlation | "0.03,0.04,0.9"
+}
+
+table OtherTitle | typed: Str       | listed: Str? {
+  empty          | ""               | none
+  blank          | " \t\u{a0}"      | none
+  plain          | "Corr"           | `"Corr"`
+  padded         | "\u{a0}Höhe m\t" | `"Höhe m"`
+  two_lines      | "\"a,\nb\""      | `"a,\x0ab"`
+}
+
+test "a warning lists the ignored titles just when one of them could be the correlation's" (
+  errors: ErrorsAs,
+  others: List<OtherTitle>,
+  is_refused: Bool,
+) {
+  row = "A,{if is_refused { 95 } else { 52 }},5,{errors.cells}\n"
+  titles = others.map(other => "{other.typed},").join("")
+  listed = others.filter_map(other => other.listed)
+  with_tool(() => {
+    write_file("plain.csv", "{errors.header}{row}")
+    write_file("job.csv", "{titles}{errors.header}{"0.5,".repeat(others.size)}{row}")
+    expect outcome_of("--points job.csv {zone_31}") == outcome_of("--points plain.csv {zone_31}")
+
+    warnings = warnings_of("--points job.csv {zone_31}")
+    if errors == :sigmas and not listed.is_empty() and not is_refused {
+      expect warnings == [no_correlation_warning(listed.join(", "))]
+    } else {
+      expect warnings.is_empty()
+    }
+  })
+}
