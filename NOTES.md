@@ -14,6 +14,8 @@
 8. If any row of the file is bad, nothing is printed on standard output and nothing is copied.
 9. With `--plan`, each axis is the 95% ellipse's, to within half a millimetre.
 10. `--plan` doesn't change the grid position, the notes on flatness, what's refused or the exit codes.
+11. A warning changes nothing on standard output, in the copy or in the exit code.
+12. I get each warning just when its rule says, with or without `--plan` and `--no-copy`.
 
 ## Other rules
 - The ellipsoid is WGS 84, with the projection's origin on the equator, as in UTM.
@@ -31,12 +33,14 @@
 - The poles are accepted. Longitude moves nothing there, so in an angular unit the ellipse is a line. In metres it keeps its width, with north and east as they are just short of the pole on the given longitude.
 - A longitude may be from -360 to 360, and the scale has to be above 0.
 - An axis or a grid coordinate beyond about 9e14 m is refused as too large. That's the axis of one sigma, with `--plan` too.
+- Warnings come before the ellipse or the table, so a run whose output is lost or whose copy fails still gets them.
 - An option with a value that's given twice is a mistake. A flag may be repeated.
 
 ### In a file of points
 - A file with semicolons or tabs between its cells is refused.
 - A name stays as it's typed, even one such as `=A1` that a spreadsheet would run as a formula. So it's the `(95%)` at the end of a copied line that says it's at 95%, and not one in its name.
 - The header is the first row that isn't empty. In it and above it, any tab, no-break space or byte order mark counts as a space, so it's ignored outside a title's quotes too. A column that's ignored may be repeated, or have no name.
+- The warning on the correlation lists the titles in the file's order and letter case, in quotes. A control character in one is escaped, and one of more than 1,000 bytes is cut short.
 - `correlation` belongs to the sigmas' set, so it can't go with a covariance. Where that column is there, an empty cell in it is bad. A sigma of zero goes with any correlation that's within the limit.
 - Spaces around a value are ignored both inside and outside its quotes. Below the header, a tab or a no-break space is part of the value, but for a tab outside its quotes.
 - A control character is one from U+0000 to U+001F, or from U+007F to U+009F.

@@ -55,6 +55,11 @@ A name is any text that isn't empty and has no control character. Names may repe
 - A table has them in the same places, with the axes under `semi_major_95_mm` and `semi_minor_95_mm`. Each line of its copy is such as `P1: semi-major 58 mm, semi-minor 49 mm, orientation 44 deg (95%)`.
 - The grid position, the notes on flatness, what's refused and the exit codes don't change. So a minor axis that merely rounds to 0 mm isn't called flat.
 
+## Warnings
+A warning is one line on standard error, beginning `error-ellipse: warning:`. It changes nothing on standard output, in the copy or in the exit code, and it's the same with `--plan` and `--no-copy`. A run that's refused gets none.
+
+- **The correlation may be under another name.** A file of sigmas has no `correlation` column, and has an ignored column with a title. The warning says that the correlation is taken as 0, and lists those titles.
+
 ## What's proved
 The proofs cover what's refused, the step from sigmas and a correlation to the axes, and what's printed and copied. **That the ellipse is the right one for your fix is only partly proved.** The projection, turning a matrix and its unit into sigmas and a correlation, and the orientation's value are only tested.
 

@@ -22,8 +22,11 @@ table Column.set(self) -> ErrorColumns? {
   :sigma_north or :sigma_east or :correlation  => :sigmas
 }
 
-// The titles are in lower case, and include those of the columns that are ignored.
-pub type Header { pub readonly titles: List<Text>, pub readonly errors: ErrorColumns }
+pub type Header {
+  pub readonly titles: List<Text>,          // Every column's, in lower case.
+  pub readonly ignored_titles: List<Text>,  // As they're typed, but for those that are empty.
+  pub readonly errors: ErrorColumns,
+}
   claim every column: Column {
     count = @titles.count(title => title == column.name)
     if column.set() is some(set) and set != @errors {
@@ -40,6 +43,7 @@ pub fn Header.new(cells: [Text]) -> Header {
   claim if succeeds { result.titles == cells.map(cell => cell.lower_ascii()) }
 
   titles = cells.map(cell => cell.lower_ascii())
+  ignored_titles = cells.filter(cell => is_ignored_title(cell))
   given = Column.all.filter(column => column.set() is not none and titles.has(column.name))
   sets = ErrorColumns.all.filter(set => given.any(column => column.set() == set))
 
@@ -57,12 +61,16 @@ pub fn Header.new(cells: [Text]) -> Header {
   }
 
   match sets[..] {
-    [errors] => if faults.is_empty() { return Header { titles, errors } }
+    [errors] => if faults.is_empty() { return Header { titles, ignored_titles, errors } }
     [] => faults.push(:lacks_errors)
     else => faults.push(:mixes(given))
   }
 
   fail BadHeader { faults }
+}
+
+fn is_ignored_title(cell: Str) -> Bool {
+  not cell.is_empty() and Column.from_name(cell.lower_ascii()) is none
 }
 
 // Returns none if the file has no such column.

@@ -6,6 +6,9 @@ import ./header { BadHeader, Header, HeaderFault }
 import ./point { BadCells, Point }
 import ./projection { Projection }
 import ./sheet { Row }
+import ./warning { Warning }
+
+pub data Job { points: List<Point>, warnings: List<Warning> }
 
 pub type RowFault =
   | unreadable(csv.ErrorKind)
@@ -29,10 +32,10 @@ spec fn are_points_of(
   }
 }
 
-pub fn points_in(file: [u8], unit: Unit, grid: Projection) -> List<Point> {
+pub fn Job.new(file: [u8], unit: Unit, grid: Projection) -> Job {
   claim if succeeds {
     rows = sheet.rows(file)
-    rows.size > 1 and are_points_of(result, header_of(rows[0]), rows[1..], unit, grid)
+    rows.size > 1 and are_points_of(result.points, header_of(rows[0]), rows[1..], unit, grid)
   }
 
   claim if sheet.rows(file) returns rows and rows.size > 1 and header_of(rows[0]) returns header {
@@ -43,7 +46,17 @@ pub fn points_in(file: [u8], unit: Unit, grid: Projection) -> List<Point> {
   rows = sheet.rows(file)
   header = header_of(rows.first() else fail Refusal.no_points)
   if rows.size == 1 { fail Refusal.no_points }
-  work_out_rows(header, rows[1..], unit, grid)
+  Job { points: work_out_rows(header, rows[1..], unit, grid), warnings: header_warnings(header) }
+}
+
+fn header_warnings(header: Header) -> List<Warning> {
+  var warnings = List<Warning>()
+  if header.errors != :sigmas { return warnings }
+  if not header.titles.has("correlation") and not header.ignored_titles.is_empty() {
+    warnings.push(:no_correlation(header.ignored_titles))
+  }
+
+  warnings
 }
 
 fn header_of(row: Row) -> Header {

@@ -2,7 +2,7 @@ const zone_31 = Projection { central_meridian: 3.0, scale: 0.9996, false_easting
 const with_sigmas = "name,latitude,longitude,sigma_north,sigma_east\n"
 
 fn complaints(file: [u8]) -> List<Text> {
-  _ = points_in(file, :degrees, zone_31) catch e {
+  _ = Job(file, :degrees, zone_31) catch e {
     return e.messages().map(message => message.unquoted())
   }
 
@@ -10,7 +10,7 @@ fn complaints(file: [u8]) -> List<Text> {
 }
 
 test "points keep their order, and names may repeat" {
-  points = points_in("\n,,\n{with_sigmas}B,52,5,3,3\nA,52,3,1,1\nB,52,5,3,3\n", :degrees, zone_31)
+  points = Job("\n,,\n{with_sigmas}B,52,5,3,3\nA,52,3,1,1\nB,52,5,3,3\n", :degrees, zone_31).points
   expect points.map(point => "{point.name} {point.answer.ellipse.semi_major}")
     == ["B 2.9995", "A 0.9996", "B 2.9995"]
 }
@@ -56,12 +56,12 @@ test "a header's faults are all reported, and the rows aren't looked at" {
 }
 
 test "whatever follows a good row, the file gets its points or a complaint" (tail: List<u8>) {
-  points = points_in(concat([with_sigmas, "A,52,5,1,1", tail]), :degrees, zone_31) catch e {
+  job = Job(concat([with_sigmas, "A,52,5,1,1", tail]), :degrees, zone_31) catch e {
     expect not e.messages().is_empty()
     return
   }
 
-  expect points[0].name == "A"
+  expect job.points[0].name == "A"
 }
 
 type Blank = space | tab | no_break_space | byte_order_mark
@@ -83,11 +83,11 @@ test "blanks at the ends of a title change nothing, inside its quotes or outside
 ) {
   titles: List<Text> = ["correlation", "name", "latitude", "longitude", "sigma_north", "sigma_east"]
   row = "\r\n0.9,A,52,5,0.03,0.04\r\n"
-  expected = points_in(titles.join(",") + row, :degrees, zone_31)
+  expected = Job(titles.join(",") + row, :degrees, zone_31)
   for title in titles {
     for quote in ["", "\""] {
       typed = padded("{quote}{padded(title, inside)}{quote}", outside)
-      expect points_in(titles.join(",").replace(title, typed) + row, :degrees, zone_31) == expected
+      expect Job(titles.join(",").replace(title, typed) + row, :degrees, zone_31) == expected
     }
   }
 }

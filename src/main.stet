@@ -5,10 +5,11 @@ import ./answer { Answer, NoAnswer, is_off_the_grid }
 import ./covariance { Covariance, Invalid, Matrix, Unit }
 import ./ellipse { propagate }
 import ./entry { Entry }
-import ./job
+import ./job { Job }
 import ./job_report
 import ./projection { Fix, Latitude, Longitude, Projection, Scale }
 import ./report { Report, Style }
+import ./warning { Warning }
 
 // Gives the error ellipse of a fix, or of each point in a file, on a transverse Mercator grid of
 // WGS 84, and copies it. A file's columns are name, latitude, longitude, and either lat_lat,
@@ -87,6 +88,10 @@ fn work_out(options: Options) -> Report {
 
 fn complain(message: LogLine) { Log.line("error-ellipse: {message}") }
 
+fn warn(warnings: [Warning]) {
+  for doubt in warnings { complain("warning: {doubt.message()}") }
+}
+
 fn stop(exit_code: u8, message: LogLine) -> u8 {
   complain(message)
   exit_code
@@ -148,21 +153,21 @@ claim before user.any_copy(copied) {
 // A job's table has the points that were worked out, in order, and nothing else.
 claim before io.write_stdout(printed) {
   is_single_fix()
-    or (last job.points_in returned points
-      and job_report.is_table_of(printed, points, asked_style()))
+    or (last Job.new returned worked_out
+      and job_report.is_table_of(printed, worked_out.points, asked_style()))
 }
 
 // Its copy has the names and ellipses of the table that has been printed.
 claim before user.any_copy(copied) {
   is_single_fix()
-    or (last job.points_in returned points
+    or (last Job.new returned worked_out
       and io.printed() is some(printed)
-      and job_report.is_table_of(printed, points, asked_style())
-      and job_report.is_copy_of(copied, points, asked_style()))
+      and job_report.is_table_of(printed, worked_out.points, asked_style())
+      and job_report.is_copy_of(copied, worked_out.points, asked_style()))
 }
 
 // The points come from the whole file, with the command line's unit and grid.
-claim before job.points_in(file, unit, grid) {
+claim before Job.new(file, unit, grid) {
   last io.Reader.read_all returned contents
     and contents == file
     and every cli.read<Options>(_, _, _, _, _) returned options {
@@ -194,11 +199,11 @@ fn main() -> u8 {
 
   // A file with a bad row is refused, and any other gets its table.
   claim after cli.read<Options>(_, _, _, _, _) returned options {
-    options.points is none or result == 1 or job.points_in returned _
+    options.points is none or result == 1 or Job.new returned _
   }
 
-  claim if job.points_in failed _ { result == 1 }
-  claim after job.points_in returned _ { io.write_stdout called }
+  claim if Job.new failed _ { result == 1 }
+  claim after Job.new returned _ { io.write_stdout called }
   claim io.write_stdout.calls.size <= 1 and user.any_copy.calls.size <= 1
 
   // A valid covariance gets its ellipse, flat or not.
@@ -231,11 +236,12 @@ fn main() -> u8 {
       return stop(exit_refused, "the file can't be read: {e}")
     }
 
-    points = job.points_in(contents, options.unit, options.grid()) catch refusal {
+    Job { points, warnings } = Job(contents, options.unit, options.grid()) catch refusal {
       for message in refusal.messages() { complain(message) }
       return exit_refused
     }
 
+    warn(warnings)
     (job_report.printed(points, options.style()), job_report.copied(points, options.style()))
   } else {
     answer = work_out(options) catch e {

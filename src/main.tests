@@ -504,7 +504,10 @@ test "a file is read as a spreadsheet saves it" {
     + "007,334882.0657,6252288.4317,0.0120,0.0080,89.01,\n"
     + "\"Pier 2, \"\"north\"\"\",334475.5468,6252780.5487,0.0150,0.0150,0.00,\n"
     + "Café corner,334368.6336,6250948.3454,0.0200,0.0000,179.00,flat\n"
-  with_tool(() => { expect run_job(file, options) == CommandResult { stdout } })
+  stderr = no_correlation_warning(`"Code"`)
+  with_tool(() => {
+    expect run_job(file, options) == CommandResult { stdout, stderr }
+  })
 }
 
 test "sigmas and a correlation are read from standard input" {
@@ -689,10 +692,10 @@ test "a column is found under a title that has unseen characters at its ends" {
   })
 }
 
-const warning = "error-ellipse: warning: "
+const warning_start = "error-ellipse: warning: "
 
 fn no_correlation_warning(titles: Str) -> Text {
-  "{warning}there's no correlation column, so the correlation is taken as 0. "
+  "{warning_start}there's no correlation column, so the correlation is taken as 0. "
     + "These columns are ignored: {titles}\n"
 }
 
@@ -711,7 +714,7 @@ test "a correlation under another name isn't used, and gets a warning" {
 fn warnings_of(arguments: Str) -> List<Text> {
   runs = ["", " --plan", " --no-copy", " --plan --no-copy"].map(flags => {
     lines = run_command("{arguments}{flags}").stderr.lines().map(line => "{line}\n")
-    lines.filter(line => line.starts_with(warning))
+    lines.filter(line => line.starts_with(warning_start))
   })
 
   expect runs.all(warnings => warnings == runs[0])
