@@ -764,3 +764,27 @@ test "a warning lists the ignored titles just when one of them could be the corr
     }
   })
 }
+
+const swallowed = "a quote may have swallowed the rows below: "
+  + "a cell holds a line break and enough commas for a whole row"
+
+test "ditto marks in two rows running are refused" {
+  file = "name,latitude,longitude,sigma_north,sigma_east,remark\nA,52,5,0.03,0.04,iron pin\n"
+    + "B,52.001,5,0.03,0.04,\"\nC,52.002,5,0.03,0.04,\"\nD,52.003,5,0.03,0.04,nail\n"
+  with_tool(() => {
+    write_file("job.csv", file)
+    expect_refusal("--points job.csv {zone_31}", 1, "line 3: {swallowed}")
+  })
+}
+
+test "a remark may have a line break and fewer commas than a row, or commas alone" {
+  file = "name,latitude,longitude,sigma_north,sigma_east,correlation,remark\n"
+    + "A,52,5,0.03,0.04,-0.6,\"iron pin, rusty, bent,\nsee photos 3, 4, 5\"\n"
+    + "B,52,5,0.03,0.04,1,\"photos 1, 2, 3, 4, 5, 6, 7, 8\"\n"
+  stdout = table_heading
+    + "A,637294.3659,5762926.8129,0.0453,0.0212,120.46,\n"
+    + "B,637294.3659,5762926.8129,0.0500,0.0000,51.55,flat\n"
+  with_tool(() => {
+    expect run_job(file, "{zone_31} --no-copy") == CommandResult { stdout }
+  })
+}
