@@ -91,3 +91,44 @@ test "blanks at the ends of a title change nothing, inside its quotes or outside
     }
   }
 }
+
+type Remarks = Int where 1 <= it <= 4
+
+// The first mark is the header's.
+test "ditto marks in any one column never lose a point in silence" (
+  marks: List<Bool>,
+  remarks: Remarks,
+) {
+  (line_end, ditto) = (each("\n", "\r\n", "\n\n"), each("\"", " \" "))
+  row_count = marks.size + 2
+  for column in 0..5 + remarks {
+    var file = ""
+    for at in 0..row_count {
+      typed = if at == 0 { "x,{with_sigmas.trim()}" } else { "x,P{at},52,5,1,1" }
+      var cells: List<Text> = (typed + ",x".repeat(remarks - 1)).split(',').map(cell => copy cell)
+      if marks.get(at) == true { cells[column] = ditto }
+      file += cells.join(",") + line_end
+    }
+
+    if marks.find(true) is some(first) {
+      reason = if marks.count(mark => mark) == 1 { "isn't closed" } else { "may have swallowed" }
+      start = "line {first * line_end.count("\n") + 1}: a quote {reason}"
+      expect complaints(file).first()?.starts_with(start) == true
+    } else {
+      expect Job(file, :degrees, zone_31).points.size == row_count - 1
+    }
+  }
+}
+
+test "a row is bad just when one cell has both a line break and a whole row's commas" (
+  remarks: Remarks,
+) {
+  (line_break, commas) = (each("", "\n", "\r\n", "\r"), each(0..12))
+  remark = "\"{",".repeat(commas / 2)}{line_break}{",".repeat(commas - commas / 2)}\""
+  file = "{with_sigmas.trim()}{",x".repeat(remarks)}\nA,52,5,1,1{",{remark}".repeat(remarks)}\n"
+  if line_break != "" and commas >= 5 + remarks - 1 {
+    expect complaints(file) is [only] and only.starts_with("line 2: a quote may have swallowed")
+  } else {
+    expect complaints(file).is_empty()
+  }
+}
