@@ -1,6 +1,7 @@
 # Notes
 
 ## Open questions
+- **Should ditto marks be caught in a row that's also short of cells?** Under `name,latitude,longitude,sigma_north,sigma_east,remark,code`, the rows `A,52,5,1,1,"` and `B,52,5,1,1,",x` read as one good row, whose remark has a line break and five commas. B is lost, against rule 13. But the limit there is six commas, and other line breaks have to be treated as before, so it's accepted. Rule 13 is kept wherever the rows are typed with all their cells.
 - **Should `--plan` refuse an ellipse that's thousands of kilometres long?** At that size, the last digits of the projection and of a float come to more than half a millimetre, so rule 9 can't be kept together with rule 10. It's printed, as it is without the flag.
 
 ## Rules that must always hold
@@ -16,6 +17,7 @@
 10. `--plan` doesn't change the grid position, the notes on flatness, what's refused or the exit codes.
 11. A warning changes nothing on standard output, in the copy or in the exit code.
 12. I get each warning just when its rule says, with or without `--plan` and `--no-copy`.
+13. Ditto marks in one column never lose me a point in silence.
 
 ## Other rules
 - The ellipsoid is WGS 84, with the projection's origin on the equator, as in UTM.
@@ -46,4 +48,5 @@
 - A control character is one from U+0000 to U+001F, or from U+007F to U+009F.
 - A line ends with LF or CR LF. A CR by itself, outside quotes, makes its row bad.
 - A quote in a cell that isn't quoted is broken quoting. The reading ends at broken quoting, after the bad rows above it have been reported. It goes on past a row that isn't UTF-8.
+- The rule on a cell with a line break and a whole row's commas covers the header too, and a CR by itself counts as a line break in any such cell. It's checked before any other rule on the row's cells, so a header that breaks it is reported for that alone.
 - A bad row is reported once, with the first fault that's found in it. If the header is at fault, all its faults are reported, and the rows aren't looked at.

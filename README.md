@@ -40,6 +40,7 @@ A name is any text that isn't empty and has no control character. Names may repe
 - The table has a row for each point, in the file's order. The note is `flat`, `close to flat` or empty. A name is quoted only if it holds a comma or a quote.
 - The copy has a line for each point, such as `A: semi-major 0.0453 m, semi-minor 0.0212 m, orientation 120.46 deg`.
 - A row is bad if it has more or fewer cells than the header, a bad name or sigma, or values that a single run wouldn't take. Each is reported on standard error, with the line on which it starts. The command then prints no table, copies nothing and exits with 1. So it does if the file can't be read, has no points, mixes the two sets, or lacks or repeats a column.
+- A row is also bad if any one of its cells holds both a line break and enough commas for a whole row: at least the number of the header's columns, less one. That's how a ditto mark (`"`) reads when it has swallowed the rows below, up to the next one in its column. So under a header of six columns, a remark of several lines may have at most four commas. Marks in different columns, or in rows that are short of cells, may not be caught.
 
 ## The ellipse as it goes on a plan
 `--plan` gives the ellipse at 95%, in whole millimetres and whole degrees, for a single fix or a file.

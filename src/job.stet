@@ -5,7 +5,7 @@ import ./covariance { Invalid, Unit }
 import ./header { BadHeader, Header, HeaderFault }
 import ./point { BadCells, Point }
 import ./projection { Projection }
-import ./sheet { Row }
+import ./sheet { Row, may_have_swallowed_rows }
 import ./warning { Warning }
 
 pub data Job { points: List<Point>, warnings: List<Warning> }
@@ -64,11 +64,15 @@ fn header_of(row: Row) -> Header {
     row.content is :cells(cells) and result.titles == cells.map(cell => cell.lower_ascii())
   }
 
-  match row.content {
-    :cells(cells) => Header(cells) catch BadHeader(bad) { fail Refusal.bad_header(bad.faults) }
-    :unreadable(kind) =>
-      fail Refusal.bad_rows([BadRow { line: row.line, fault: :unreadable(kind) }])
+  fault: RowFault = match row.content {
+    :unreadable(kind) => :unreadable(kind)
+    :cells(cells) if may_have_swallowed_rows(cells, cells.size) => :cells(:swallowed_rows)
+    :cells(cells) => return Header(cells) catch BadHeader(bad) {
+      fail Refusal.bad_header(bad.faults)
+    }
   }
+
+  fail Refusal.bad_rows([BadRow { line: row.line, fault }])
 }
 
 spec fn bad_lines(header: Header, rows: [Row], unit: Unit, grid: Projection) -> [Int] {

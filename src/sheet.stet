@@ -44,3 +44,9 @@ pub fn rows(file: [u8]) -> List<Row> {
 fn with_plain_spaces(line: [u8]) -> List<u8> {
   line.replace("\t", " ").replace("\u{a0}", " ").replace("\u{feff}", " ")
 }
+
+// A ditto mark opens a quoted cell, and the next one in its column closes it. That cell holds the
+// end of one row and the start of another, which between them have a whole row's commas.
+pub fn may_have_swallowed_rows(cells: [Text], column_count: Size) -> Bool {
+  cells.any(cell => (cell.has('\n') or cell.has('\r')) and cell.count(",") >= column_count - 1)
+}
