@@ -788,3 +788,32 @@ test "a remark may have a line break and fewer commas than a row, or commas alon
     expect run_job(file, "{zone_31} --no-copy") == CommandResult { stdout }
   })
 }
+
+fn far_side_warning(place: Str) -> Text {
+  "{warning_start}{place}the fix is on the far side of the globe, more than 90 degrees of longitude "
+    + "from the central meridian: check the signs of both\n"
+}
+
+test "a fix on the far side is projected, and gets a warning" {
+  start = "40.7 -74 --covariance 0.0004 0 0 0.0001 --unit metres --scale 0.9996 "
+    + "--false-easting 500000 --no-copy --central-meridian"
+  stdout = "grid position: easting -2132940.5021 m, northing 15000048.1448 m\n"
+    + "error ellipse (one sigma, oriented clockwise from grid north):\n"
+    + "semi-major 0.0217 m, semi-minor 0.0109 m, orientation 158.59 deg\n"
+  with_tool(() => {
+    expect run_command("{start} 75") == CommandResult { stdout, stderr: far_side_warning("") }
+    expect run_command("{start} -75").stderr == ""
+  })
+}
+
+test "a file gets one warning, for its first row on the far side" {
+  file = "{with_sigmas}A,40.7,-74,0.02,0.01\nB,40.7,74,0.02,0.01\nC,40.8,74,0.02,0.01\n"
+  stdout = table_heading
+    + "A,584482.3523,4505935.8694,0.0200,0.0100,179.35,\n"
+    + "B,3132940.5021,15000048.1448,0.0217,0.0109,21.41,\n"
+    + "C,3128534.6362,14988822.7383,0.0217,0.0109,21.45,\n"
+  with_tool(() => {
+    expect run_job(file, "--central-meridian -75 --scale 0.9996 --false-easting 500000 --no-copy")
+      == CommandResult { stdout, stderr: far_side_warning("line 3: ") }
+  })
+}
