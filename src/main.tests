@@ -817,3 +817,58 @@ test "a file gets one warning, for its first row on the far side" {
       == CommandResult { stdout, stderr: far_side_warning("line 3: ") }
   })
 }
+
+type WholeLongitude = Int where -360 <= it <= 360
+type WholeLongitudes = List<WholeLongitude> where 1 <= it.size <= 4
+
+// A fix is half a degree nearer to zero than it's drawn, so that none is exactly 90 degrees away.
+fn longitude_near(drawn: WholeLongitude) -> F64 {
+  F64(drawn) + if drawn > 0 { -0.5 } else { 0.5 }
+}
+
+test "the far side gets its warning, however the longitudes are written" (
+  drawn: WholeLongitudes,
+  meridian: WholeLongitude,
+  is_refused: Bool,
+) {
+  grid = "--central-meridian {meridian} --scale 1"
+  variance = if is_refused { -1 } else { 1 }
+  with_tool(() => {
+    var file: Text = with_covariance, first_warning = List<Text>()
+    for longitude in drawn.map(longitude_near) {
+      is_warned = (longitude - F64(meridian)).to_radians().cos() < 0.0 and not is_refused
+      expect warnings_of("52 {longitude} --covariance {variance} 0 0 1 {grid}")
+        == if is_warned { [far_side_warning("")] } else { List<Text>() }
+
+      file += "\n"
+      if is_warned and first_warning.is_empty() {
+        first_warning.push(far_side_warning("line {file.count("\n") + 1}: "))
+      }
+
+      file += "P,52,{longitude},1,0,0,1\n"
+    }
+
+    write_file("job.csv", "{file}Last,52,{meridian},{variance},0,0,1\n")
+    expect warnings_of("--points job.csv {grid}") == first_warning
+  })
+}
+
+test "the far side starts just past 90 degrees of longitude, the shorter way round" {
+  (near, far, meridian) = each(
+    ("92.999999999", "93.000000001", 3),
+    ("-86.999999999", "-87.000000001", 3),
+    ("-93.000000001", "-92.999999999", 177),
+    ("-270.000000001", "-269.999999999", 360),
+    ("89.999999999", "90.000000001", -360),
+  )
+  rest = "--covariance 1 0 0 1 --central-meridian {meridian} --scale 1"
+  with_tool(() => {
+    for latitude in [-31, 90] {
+      expect warnings_of("{latitude} {near} {rest}").is_empty()
+      expect warnings_of("{latitude} {far} {rest}") == [far_side_warning("")]
+    }
+
+    // On the equator it's refused, as too far from the meridian.
+    expect warnings_of("0 {far} {rest}").is_empty()
+  })
+}
