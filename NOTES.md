@@ -31,7 +31,7 @@
 - The covariance's signs and symmetry are judged exactly as it's typed. So the two off-diagonal entries have to be the same number to the last digit, and a variance of zero needs them to be zero. In a file, a sigma's sign and a correlation's limit are judged as they're typed too.
 - The rest is worked out in 64-bit floats. A correlation within about 1e-15 of 1 or -1 is singular. An entry beyond about 1.8e308 is a mistake, and an exponent below -2^56 is read as that.
 - A fix more than 60 degrees of arc from the central meridian, or from its continuation over the poles, is refused, since the projection's series loses its accuracy there. The arc is measured on the conformal sphere, so that only happens within 30.2 degrees of the equator.
-- A fix on the far side of the globe is projected like any other. More than 90 degrees of longitude from the central meridian, the grid goes on over the nearer pole, so northings reach about 20,000 km either way. A fix on the equator there counts as northern.
+- A fix on the far side of the globe is projected like any other, and gets a warning, even at a pole. At exactly 90 degrees, the warning may go either way. More than 90 degrees of longitude from the central meridian, the grid goes on over the nearer pole, so northings reach about 20,000 km either way. A fix on the equator there counts as northern.
 - The poles are accepted. Longitude moves nothing there, so in an angular unit the ellipse is a line. In metres it keeps its width, with north and east as they are just short of the pole on the given longitude.
 - A longitude may be from -360 to 360, and the scale has to be above 0.
 - An axis or a grid coordinate beyond about 9e14 m is refused as too large. That's the axis of one sigma, with `--plan` too.

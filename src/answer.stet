@@ -3,7 +3,7 @@ import ./covariance { Covariance }
 import ./ellipse { Ellipse, Metres, TooLarge, propagate, to_metres }
 import ./projection { Fix, Projection, TooFarFromMeridian, max_arc_degrees }
 
-pub data Answer { easting: Metres, northing: Metres, ellipse: Ellipse }
+pub data Answer { easting: Metres, northing: Metres, ellipse: Ellipse, is_far_side: Bool }
 
 pub table NoAnswer | message: LogLine {
   too_far          | "the fix is more than {max_arc_degrees} degrees of arc from the central meridian"
@@ -28,5 +28,6 @@ pub fn Answer.new(grid: Projection, fix: Fix, covariance: Covariance) -> Answer 
     easting: to_metres(projected.position.east) else fail NoAnswer.too_large,
     northing: to_metres(projected.position.north) else fail NoAnswer.too_large,
     ellipse: propagate(covariance, jacobian) catch TooLarge(_) { fail NoAnswer.too_large },
+    is_far_side: grid.is_far_side(fix),
   }
 }

@@ -46,7 +46,14 @@ pub fn Job.new(file: [u8], unit: Unit, grid: Projection) -> Job {
   rows = sheet.rows(file)
   header = header_of(rows.first() else fail Refusal.no_points)
   if rows.size == 1 { fail Refusal.no_points }
-  Job { points: work_out_rows(header, rows[1..], unit, grid), warnings: header_warnings(header) }
+  points = work_out_rows(header, rows[1..], unit, grid)
+
+  var warnings = header_warnings(header)
+  if points.find_where(point => point.answer.is_far_side) is some(at) {
+    warnings.push(:far_side(rows[at + 1].line))
+  }
+
+  Job { points, warnings }
 }
 
 fn header_warnings(header: Header) -> List<Warning> {

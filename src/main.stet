@@ -70,7 +70,7 @@ spec fn Options.typed_matrix(self) -> Matrix? {
   Matrix { lat_lat: entries.0, lat_lon: entries.1, lon_lat: entries.2, lon_lon: entries.3 }
 }
 
-fn work_out(options: Options) -> Report {
+fn work_out(options: Options) -> Answer {
   require options.points is none
   claim if options.typed_matrix() is some(matrix) and matrix.must_be_refused() { fails Invalid }
   claim if options.typed_matrix() is some(matrix) and matrix.is_ordinary() {
@@ -83,14 +83,12 @@ fn work_out(options: Options) -> Report {
     options.covariance,
   ) else panic("without --points, there's a fix and a covariance")
   uncertainty = Covariance(Matrix { lat_lat, lat_lon, lon_lat, lon_lon }, options.unit)
-  Report(Answer(options.grid(), Fix { latitude, longitude }, uncertainty), options.style())
+  Answer(options.grid(), Fix { latitude, longitude }, uncertainty)
 }
 
 fn complain(message: LogLine) { Log.line("error-ellipse: {message}") }
 
-fn warn(warnings: [Warning]) {
-  for doubt in warnings { complain("warning: {doubt.message()}") }
-}
+fn warn(doubt: Warning) { complain("warning: {doubt.message()}") }
 
 fn stop(exit_code: u8, message: LogLine) -> u8 {
   complain(message)
@@ -241,7 +239,7 @@ fn main() -> u8 {
       return exit_refused
     }
 
-    warn(warnings)
+    for doubt in warnings { warn(doubt) }
     (job_report.printed(points, options.style()), job_report.copied(points, options.style()))
   } else {
     answer = work_out(options) catch e {
@@ -251,7 +249,9 @@ fn main() -> u8 {
       })
     }
 
-    (answer.text(), answer.annotation)
+    if answer.is_far_side { warn(:far_side(none)) }
+    fix_report = Report(answer, options.style())
+    (fix_report.text(), fix_report.annotation)
   }
 
   io.write_stdout(printed) catch e { return stop(exit_output_lost, "the output was lost: {e}") }

@@ -647,6 +647,7 @@ test "each row is what its point gets in a run of its own" (points: DrawnJob, un
   with_tool(() => {
     var all_rows: Text = with_covariance, good_rows: Text = with_covariance
     var stdout: Text = heading, annotations = List<Text>(), bad_lines = List<Text>()
+    var warned = ""
     for index, point in points {
       (a, b, c) = (Int(point.factor.0), Int(point.factor.1), Int(point.factor.2))
       lon_lat = if point.asymmetry == 1 { a * b + 1 } else { a * b }
@@ -664,6 +665,11 @@ test "each row is what its point gets in a run of its own" (points: DrawnJob, un
       numbers = alone.stdout.words().filter(word => word.to_float() is not none).join(",")
       note = ["close to flat", "flat"].first_where(words => alone.stdout.contains(words)) else ""
       good_rows += row
+      if warned == "" and alone.stderr != "" {
+        expect alone.stderr == far_side_warning("")
+        warned = far_side_warning("line {good_rows.count("\n")}: ")
+      }
+
       stdout += "P{index},{numbers},{note}\n"
       annotations.push("P{index}: {alone.stdout.lines()[2]}")
     }
@@ -675,7 +681,7 @@ test "each row is what its point gets in a run of its own" (points: DrawnJob, un
     }
 
     if not annotations.is_empty() {
-      expect run_job(good_rows, options) == CommandResult { stdout, stderr: copied }
+      expect run_job(good_rows, options) == CommandResult { stdout, stderr: warned + copied }
       expect Exec.stdin_of(0) == annotations.join("\n")
     }
   })

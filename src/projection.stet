@@ -140,6 +140,13 @@ fn per_metre(per_latitude: GridVector, latitude: F64) -> Jacobian {
   }
 }
 
+// Whether the fix is more than 90 degrees of longitude from the central meridian, the shorter way
+// round. As they're typed, the two may be up to two turns apart.
+pub fn Projection.is_far_side(self, fix: Fix) -> Bool {
+  apart = (fix.longitude - @central_meridian).abs()
+  90.0 < apart < 270.0 or 450.0 < apart < 630.0
+}
+
 pub fn Projection.project(self, fix: Fix) -> ProjectedFix {
   // The prover can't follow the trigonometry.
   tested claim if fix.latitude.abs() >= 30.2 or (fix.longitude - @central_meridian).abs() <= 60.0 {

@@ -1,17 +1,23 @@
 // Reasons to doubt an answer that's given all the same.
 
-pub type Warning = no_correlation(ignored_titles: List<Text>)
+pub type Warning =
+  | no_correlation(ignored_titles: List<Text>)
+  | far_side(line: Int?)  // A single fix has no line.
 
 pub fn Warning.message(self) -> LogLine {
   match self {
     :no_correlation(ignored_titles) => {
-      var line: LogLine = "there's no correlation column, so the correlation is taken as 0."
+      var message: LogLine = "there's no correlation column, so the correlation is taken as 0."
       for at, title in ignored_titles {
-        line.add(if at == 0 { " These columns are ignored: " } else { ", " })
-        line.add(quoted_line(title))
+        message.add(if at == 0 { " These columns are ignored: " } else { ", " })
+        message.add(quoted_line(title))
       }
 
-      line
+      message
+    }
+    :far_side(line) => {
+      place: LogLine = if line is some(number) { "line {number}: " } else { "" }
+      "{place}the fix is on the far side of the globe, more than 90 degrees of longitude from the central meridian: check the signs of both"
     }
   }
 }
