@@ -878,3 +878,15 @@ test "the far side starts just past 90 degrees of longitude, the shorter way rou
     expect warnings_of("0 {far} {rest}").is_empty()
   })
 }
+
+const unit_warning = "{warning_start}sigmas are always in metres, so --unit is ignored\n"
+
+test "sigmas stay in metres, and a --unit that says otherwise gets a warning" {
+  stdout = "{plan_table_heading}A,637294.3659,5762926.8129,5,2,88,\n"
+  with_tool(() => {
+    expect run_job(
+      "{with_sigmas}A,52,5,0.001,0.002\n",
+      "--plan --unit arcseconds {zone_31} --no-copy",
+    ) == CommandResult { stdout, stderr: unit_warning }
+  })
+}
