@@ -736,7 +736,7 @@ fn outcome_of(arguments: Str) -> (Int, Text, Text?) {
 }
 
 table ErrorsAs | header: Str      | cells: Str {
-  matrix       | with_covariance  | "4e-14,1e-14,1e-14,9e-14"
+  matrix       | with_covariance  | "4e-4,1e-4,1e-4,9e-4"
   sigmas       | with_sigmas      | "0.03,0.04"
   correlated   | with_correlation | "0.03,0.04,0.9"
 }
@@ -888,5 +888,30 @@ test "sigmas stay in metres, and a --unit that says otherwise gets a warning" {
       "{with_sigmas}A,52,5,0.001,0.002\n",
       "--plan --unit arcseconds {zone_31} --no-copy",
     ) == CommandResult { stdout, stderr: unit_warning }
+  })
+}
+
+test "a --unit is either the one that's used, or gets a warning" {
+  (errors, unit) = (each(ErrorsAs.all), each("", "degrees", "arcseconds", "radians", "metres"))
+  arguments = "--points job.csv {zone_31}" + if unit == "" { "" } else { " --unit {unit}" }
+  with_tool(() => {
+    write_file("job.csv", "{errors.header}A,52,5,{errors.cells}\n")
+    is_as_metres = outcome_of(arguments) == outcome_of("--points job.csv {zone_31} --unit metres")
+    expect is_as_metres == (errors != :matrix or unit == "metres")
+    expect warnings_of(arguments)
+      == if is_as_metres and unit is not "" | "metres" { [unit_warning] } else { List<Text>() }
+
+    write_file("job.csv", "{errors.header}A,95,5,{errors.cells}\n")
+    expect warnings_of(arguments).is_empty()
+  })
+}
+
+test "a file may get all three warnings, and still gets them if the copy fails" {
+  file = "rho,{with_sigmas}0.9,A,52,-175,0.03,0.04\n"
+  stderr = no_correlation_warning(`"rho"`) + unit_warning + far_side_warning("line 2: ")
+  with_tool(clipboard_code: 1, () => {
+    result = run_job(file, "--unit radians {zone_31}")
+    expect result.exit_code == 4
+    expect result.stderr.starts_with("{stderr}error-ellipse: nothing was copied")
   })
 }
