@@ -60,6 +60,7 @@ A name is any text that isn't empty and has no control character. Names may repe
 A warning is one line on standard error, beginning `error-ellipse: warning:`. It changes nothing on standard output, in the copy or in the exit code, and it's the same with `--plan` and `--no-copy`. A run that's refused gets none.
 
 - **The correlation may be under another name.** A file of sigmas has no `correlation` column, and has an ignored column with a title. The warning says that the correlation is taken as 0, and lists those titles.
+- **`--unit` is ignored.** A file of sigmas is run with `--unit` as anything but `metres`, even as `degrees`. The sigmas stay in metres. There's no warning when the option is left out.
 - **The fix is on the far side of the globe,** more than 90 degrees of longitude from the central meridian, the shorter way round. It's still projected, and the warning suggests checking the signs. A file gets one such warning, which gives the first such row as `line N`.
 
 ## What's proved

@@ -1,7 +1,7 @@
 // Works out every point of a file, or finds all that's wrong with it.
 import csv
 import ./answer { NoAnswer }
-import ./covariance { Invalid, Unit }
+import ./covariance { Invalid, Unit, default_unit }
 import ./header { BadHeader, Header, HeaderFault }
 import ./point { BadCells, Point }
 import ./projection { Projection }
@@ -32,23 +32,30 @@ spec fn are_points_of(
   }
 }
 
-pub fn Job.new(file: [u8], unit: Unit, grid: Projection) -> Job {
+pub fn Job.new(file: [u8], given_unit: Unit?, grid: Projection) -> Job {
   claim if succeeds {
     rows = sheet.rows(file)
-    rows.size > 1 and are_points_of(result.points, header_of(rows[0]), rows[1..], unit, grid)
+    rows.size > 1
+      and are_points_of(
+        result.points,
+        header_of(rows[0]),
+        rows[1..],
+        given_unit else default_unit,
+        grid,
+      )
   }
 
   claim if sheet.rows(file) returns rows and rows.size > 1 and header_of(rows[0]) returns header {
-    lines = bad_lines(header, rows[1..], unit, grid)
+    lines = bad_lines(header, rows[1..], given_unit else default_unit, grid)
     if fails refusal { reports_lines(refusal, lines) and lines.size > 0 } else { lines.size == 0 }
   }
 
   rows = sheet.rows(file)
   header = header_of(rows.first() else fail Refusal.no_points)
   if rows.size == 1 { fail Refusal.no_points }
-  points = work_out_rows(header, rows[1..], unit, grid)
+  points = work_out_rows(header, rows[1..], given_unit else default_unit, grid)
 
-  var warnings = header_warnings(header)
+  var warnings = header_warnings(header, given_unit)
   if points.find_where(point => point.answer.is_far_side) is some(at) {
     warnings.push(:far_side(rows[at + 1].line))
   }
@@ -56,13 +63,14 @@ pub fn Job.new(file: [u8], unit: Unit, grid: Projection) -> Job {
   Job { points, warnings }
 }
 
-fn header_warnings(header: Header) -> List<Warning> {
+fn header_warnings(header: Header, given_unit: Unit?) -> List<Warning> {
   var warnings = List<Warning>()
   if header.errors != :sigmas { return warnings }
   if not header.titles.has("correlation") and not header.ignored_titles.is_empty() {
     warnings.push(:no_correlation(header.ignored_titles))
   }
 
+  if given_unit is some(unit) and unit != :metres { warnings.push(:unit_ignored) }
   warnings
 }
 

@@ -2,7 +2,7 @@ import cli
 import io
 import user
 import ./answer { Answer, NoAnswer, is_off_the_grid }
-import ./covariance { Covariance, Invalid, Matrix, Unit }
+import ./covariance { Covariance, Invalid, Matrix, Unit, default_unit }
 import ./ellipse { propagate }
 import ./entry { Entry }
 import ./job { Job }
@@ -19,7 +19,7 @@ data Options {
   longitude: Longitude?,                      // of the fix, in degrees east
   covariance: (Entry, Entry, Entry, Entry)?,  // row by row, with latitude or north first
   points: cli.FileOrDash?,                    // a CSV file, in place of the fix and its covariance
-  unit: Unit = :degrees,                      // the covariance is in the square of this
+  unit: Unit?,                                // squared, for a covariance; degrees by default
   central_meridian: Longitude,                // in degrees east
   scale: Scale,                               // on the central meridian, such as 0.9996
   false_easting: F64 = 0.0,                   // in metres
@@ -82,7 +82,8 @@ fn work_out(options: Options) -> Answer {
     options.longitude,
     options.covariance,
   ) else panic("without --points, there's a fix and a covariance")
-  uncertainty = Covariance(Matrix { lat_lat, lat_lon, lon_lat, lon_lon }, options.unit)
+  uncertainty =
+    Covariance(Matrix { lat_lat, lat_lon, lon_lat, lon_lon }, options.unit else default_unit)
   Answer(options.grid(), Fix { latitude, longitude }, uncertainty)
 }
 

@@ -504,7 +504,7 @@ test "a file is read as a spreadsheet saves it" {
     + "007,334882.0657,6252288.4317,0.0120,0.0080,89.01,\n"
     + "\"Pier 2, \"\"north\"\"\",334475.5468,6252780.5487,0.0150,0.0150,0.00,\n"
     + "Café corner,334368.6336,6250948.3454,0.0200,0.0000,179.00,flat\n"
-  stderr = no_correlation_warning(`"Code"`)
+  stderr = no_correlation_warning(`"Code"`) + unit_warning
   with_tool(() => {
     expect run_job(file, options) == CommandResult { stdout, stderr }
   })

@@ -2,6 +2,7 @@
 
 pub type Warning =
   | no_correlation(ignored_titles: List<Text>)
+  | unit_ignored
   | far_side(line: Int?)  // A single fix has no line.
 
 pub fn Warning.message(self) -> LogLine {
@@ -15,6 +16,7 @@ pub fn Warning.message(self) -> LogLine {
 
       message
     }
+    :unit_ignored => "sigmas are always in metres, so --unit is ignored"
     :far_side(line) => {
       place: LogLine = if line is some(number) { "line {number}: " } else { "" }
       "{place}the fix is on the far side of the globe, more than 90 degrees of longitude from the central meridian: check the signs of both"
