@@ -915,3 +915,15 @@ test "a file may get all three warnings, and still gets them if the copy fails" 
     expect result.stderr.starts_with("{stderr}error-ellipse: nothing was copied")
   })
 }
+
+test "a covariance whose correlation is exactly 1.00001 is flat" {
+  covariance = "0.000001 0.00001700017 0.00001700017 0.000289"
+  stdout = "grid position: easting 637294.3659 m, northing 5762926.8129 m\n"
+    + "error ellipse (one sigma, oriented clockwise from grid north):\n"
+    + "semi-major 0.0170 m, semi-minor 0.0000 m, orientation 85.06 deg\n"
+    + "note: the covariance is flat along some direction, so the semi-minor axis is zero\n"
+  with_tool(() => {
+    expect run_command("52 5 --covariance {covariance} --unit metres {zone_31} --no-copy")
+      == CommandResult { stdout }
+  })
+}
