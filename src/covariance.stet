@@ -26,14 +26,16 @@ pub spec fn Matrix.must_be_refused(self) -> Bool {
     or @lat_lat.is_negative
     or @lon_lon.is_negative
     or @has_covariance_without_variance()
-    or (@is_in_range() and @lat_lon.magnitude > 1.000011 * @flat_entry())
+    or (@is_in_range() and @lat_lon.magnitude > 1.0000100000009 * @flat_entry())
 }
 
+// The factor is 1e-14 past the limit, which is more than rounding can add. So this takes in every
+// matrix in range whose typed correlation is exactly 1.00001.
 pub spec fn Matrix.is_valid(self) -> Bool {
   @lat_lon == @lon_lat
     and not @has_covariance_without_variance()
     and @is_in_range()
-    and @lat_lon.magnitude <= 1.000009 * @flat_entry()
+    and @lat_lon.magnitude <= 1.00001000000001 * @flat_entry()
 }
 
 // `flat_entry` rounds three times, by up to half an epsilon each. The factor is 1.5 epsilons short

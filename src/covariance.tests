@@ -118,3 +118,29 @@ test "a sigma of zero is flat whatever the correlation is, and a tiny one isn't"
   expect stated("1", "0").is_singular()
   expect not stated("1", "1e-999").is_singular()
 }
+
+// The variances go from far below the smallest float to near the largest.
+type SigmaExponent = Int where -600 <= it <= 148
+
+test "a matrix on the limit is flat at any size, and one that's 1e-12 beyond it is refused" (
+  sigmas: (u16, u16),
+  north_exponent: SigmaExponent,
+  east_exponent: SigmaExponent,
+) {
+  (sign, flat) = each(("", 1.0), ("-", -1.0))
+  (north, east) = (i128(sigmas.0) + 1, i128(sigmas.1) + 1)
+  for trillionths in [1_000_010_000_000, 1_000_010_000_001] {
+    between = "{sign}{north * east * trillionths}e{north_exponent + east_exponent - 12}"
+    [lat_lat, lat_lon, lon_lon] = [
+      "{north * north}e{2 * north_exponent}",
+      between,
+      "{east * east}e{2 * east_exponent}",
+    ].filter_map(text => Entry.read(text)) else panic("they're numbers")
+    matrix = Matrix { lat_lat, lat_lon, lon_lat: lat_lon, lon_lon }
+    if trillionths == 1_000_010_000_000 {
+      expect Covariance(matrix, :metres).correlation == flat
+    } else {
+      expect Covariance(matrix, :metres) fails :indefinite
+    }
+  }
+}
