@@ -23,7 +23,7 @@
 - The ellipsoid is WGS 84, with the projection's origin on the equator, as in UTM.
 - The covariance is in square degrees, unless `--unit` says otherwise. In metres, it's on the ellipsoid, along true north and then true east.
 - The ellipse is the standard one, of one sigma. With `--plan` it's at 95%, so both axes are multiplied by the square root of -2 ln 0.05.
-- A correlation beyond 1.00001 or -1.00001 is refused. From 1 or -1 up to that it counts as flat, since that's what rounding a flat covariance to six digits can do.
+- A correlation beyond 1.00001 or -1.00001 is refused. From 1 or -1 up to and including that it counts as flat, since that's what rounding a flat covariance to six digits can do. A matrix that's beyond it by less than 1e-12 may go either way.
 - Lengths are rounded to 0.1 mm, and the orientation to 0.01 degrees. With `--plan`, the axes are rounded to whole millimetres and the orientation to whole degrees, once, from the unrounded ellipse. An exact half may go either way. An orientation that would round to 180 is 0.
 - If the two axes print the same, the orientation is 0, even where that's only because both are under about 0.2 mm. With `--plan`, that's judged on its whole millimetres alone.
 - Close to flat means that the ellipse's variance across is less than 0.00001 of its variance along, on the grid. That's an axis ratio of about 1 to 316. Its minor axis is still reported, and one that merely rounds to zero isn't called flat. An ellipse whose minor axis is under 1e-150 m counts too, whatever its shape.

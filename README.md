@@ -69,10 +69,10 @@ The proofs cover what's refused, the step from sigmas and a correlation to the a
 The rules hold with and without `--plan`, unless they say otherwise, in any run that doesn't panic. They take a covariance's signs, zeros and symmetry from its typed digits, and everything else from the nearest 64-bit floats. A covariance is "in range" if each variance is zero, or from 1e-50 to 1e50. That's a limit of the proofs, and not of the program.
 
 ### A single fix
-- **Refusals.** The command exits with 1 if the covariance isn't symmetric, has a negative variance on its diagonal, or has a variance of zero and an off-diagonal entry that isn't zero. So it does for one in range whose correlation is beyond ±1.000011. Whenever it exits with 1 or 2, it has printed no ellipse and copied nothing.
-- **A valid covariance gets its ellipse.** That's one that's symmetric and in range, with variances of at most 1e10 and a correlation within ±1.000009. The exception is where the projection refuses the fix or gives enormous numbers, and when it does that is only tested.
+- **Refusals.** The command exits with 1 if the covariance isn't symmetric, has a negative variance on its diagonal, or has a variance of zero and an off-diagonal entry that isn't zero. So it does for one in range whose correlation is beyond ±1.00001 by 1e-12 or more. Whenever it exits with 1 or 2, it has printed no ellipse and copied nothing.
+- **A valid covariance gets its ellipse.** That's one that's symmetric and in range, with variances of at most 1e10 and a correlation within ±1.00001, the limit included. The exception is where the projection refuses the fix or gives enormous numbers, and when it does that is only tested.
 - **The printed numbers.** The semi-major axis is at least the semi-minor, neither is negative, and the orientation is at least 0 and less than 180. None is a NaN, and each stands between its own label and unit. With `--plan` they're whole numbers, and the orientation is 0 if the axes are the same. The line above them says 95% with `--plan`, and one sigma without.
-- **Flat covariances.** A singular covariance in range gets a minor axis of zero, and the note that it's flat. One in range whose correlation is more than 1e-14 short of ±1 is never called flat. Any ellipse that isn't flat has a note just when it's found to be close to flat.
+- **Flat covariances.** A covariance in range that's singular, or whose correlation is from ±1 to ±1.00001, gets a minor axis of zero, and the note that it's flat. One in range whose correlation is more than 1e-14 short of ±1 is never called flat. Any ellipse that isn't flat has a note just when it's found to be close to flat.
 - **The copy.** It's the whole line on which the ellipse was printed, and reads back as exactly those three values. It ends with `(95%)` just when `--plan` is given. Once an ellipse is printed, the copy is always tried, and the command only exits with 0 if the clipboard reported success. With `--no-copy`, nothing is copied.
 
 ### The axes, for a single fix or a file

@@ -97,6 +97,10 @@ pub const flat_tolerance = 1e-5
 // that up to 3 epsilons short of 1.
 const float_tolerance = 4.0 * F64.epsilon()
 
+// The same rounding can carry a correlation that's typed on the limit just past it. This is far
+// more than that takes, and within the 1e-12 that may go either way.
+const limit_tolerance = 1e-13
+
 pub fn Covariance.new(matrix: Matrix, unit: Unit) -> Covariance {
   claim if matrix.must_be_refused() { fails }
   claim if is_diagonal(matrix) {
@@ -205,7 +209,7 @@ fn correlation_of(matrix: Matrix) -> F64? {
   proof flat_stays_flat(lat_lon, lat_lat.sqrt(), lon_lon.sqrt())
   sign = if matrix.lat_lon.is_negative { -1.0 } else { 1.0 }
   if strength.abs() < 1.0 - float_tolerance { return sign * strength }
-  if strength <= 1.0 + flat_tolerance { sign } else { none }
+  if strength <= 1.0 + flat_tolerance + limit_tolerance { sign } else { none }
 }
 
 // The result is at most 4 epsilons short of 1. The prover needs the limits written out.
