@@ -2,7 +2,6 @@
 
 ## Open questions
 - **Should ditto marks be caught in a row that's also short of cells?** Under `name,latitude,longitude,sigma_north,sigma_east,remark,code`, the rows `A,52,5,1,1,"` and `B,52,5,1,1,",x` read as one good row, whose remark has a line break and five commas. B is lost, against rule 13. But the limit there is six commas, and other line breaks have to be treated as before, so it's accepted. Rule 13 is kept wherever the rows are typed with all their cells.
-- **Should `--plan` refuse an ellipse that's thousands of kilometres long?** At that size, the last digits of the projection and of a float come to more than half a millimetre, so rule 9 can't be kept together with rule 10. It's printed, as it is without the flag.
 
 ## Rules that must always hold
 1. The ellipse is my covariance as it lies on the grid, stretched and turned as the projection is at my fix.
@@ -13,7 +12,7 @@
 6. What I paste reads back as exactly the values that were printed, and says that it's at 95% just when it is. For a file, that's the table's names and ellipses.
 7. Each row of the table is what that point gets on its own, under its own name. No point is lost, added or moved.
 8. If any row of the file is bad, nothing is printed on standard output and nothing is copied.
-9. With `--plan`, each axis is the 95% ellipse's, to within half a millimetre.
+9. With `--plan`, each axis of up to 100 km is the 95% ellipse's, to within half a millimetre.
 10. `--plan` doesn't change the grid position, the notes on flatness, what's refused or the exit codes.
 11. A warning changes nothing on standard output, in the copy or in the exit code.
 12. I get each warning just when its rule says, with or without `--plan` and `--no-copy`.
@@ -34,6 +33,7 @@
 - A fix on the far side of the globe is projected like any other, and gets a warning, even at a pole. At exactly 90 degrees, the warning may go either way. More than 90 degrees of longitude from the central meridian, the grid goes on over the nearer pole, so northings reach about 20,000 km either way. A fix on the equator there counts as northern.
 - The poles are accepted. Longitude moves nothing there, so in an angular unit the ellipse is a line. In metres it keeps its width, with north and east as they are just short of the pole on the given longitude.
 - A longitude may be from -360 to 360, and the scale has to be above 0.
+- A huge ellipse is printed with no warning, with `--plan` too. The owner has settled that.
 - An axis or a grid coordinate beyond about 9e14 m is refused as too large. That's the axis of one sigma, with `--plan` too.
 - Warnings come before the ellipse or the table, so a run whose output is lost or whose copy fails still gets them.
 - An option with a value that's given twice is a mistake. A flag may be repeated.
@@ -47,6 +47,8 @@
 - Spaces around a value are ignored both inside and outside its quotes. Below the header, a tab or a no-break space is part of the value, but for a tab outside its quotes.
 - A control character is one from U+0000 to U+001F, or from U+007F to U+009F.
 - A line ends with LF or CR LF. A CR by itself, outside quotes, makes its row bad.
+- The last line needs no line end. The owner has settled that.
 - A quote in a cell that isn't quoted is broken quoting. The reading ends at broken quoting, after the bad rows above it have been reported. It goes on past a row that isn't UTF-8.
+- The reading may go on past broken quoting in a row that's reported for something else, such as a CR by itself. The owner has settled that.
 - The rule on a cell with a line break and a whole row's commas covers the header too, and a CR by itself counts as a line break in any such cell. It's checked before any other rule on the row's cells, so a header that breaks it is reported for that alone.
 - A bad row is reported once, with the first fault that's found in it. If the header is at fault, all its faults are reported, and the rows aren't looked at.

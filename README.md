@@ -37,6 +37,8 @@ The file is UTF-8 CSV, as a spreadsheet saves it. Empty lines, rows of empty cel
 
 A name is any text that isn't empty and has no control character. Names may repeat.
 
+The last line needs no line end, so a file that's cut inside its last number can't be detected.
+
 - The table has a row for each point, in the file's order. The note is `flat`, `close to flat` or empty. A name is quoted only if it holds a comma or a quote.
 - The copy has a line for each point, such as `A: semi-major 0.0453 m, semi-minor 0.0212 m, orientation 120.46 deg`.
 - A row is bad if it has more or fewer cells than the header, a bad name or sigma, or values that a single run wouldn't take. Each is reported on standard error, with the line on which it starts. The command then prints no table, copies nothing and exits with 1. So it does if the file can't be read, has no points, mixes the two sets, or lacks or repeats a column.

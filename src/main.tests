@@ -927,3 +927,11 @@ test "a covariance whose correlation is exactly 1.00001 is flat" {
       == CommandResult { stdout }
   })
 }
+
+test "a huge ellipse is printed with no warning" {
+  arguments = "52 5 --covariance 1e4 0 0 1e4 {zone_31}"
+  with_tool(() => {
+    expect run_command(arguments).exit_code == 0
+    expect warnings_of(arguments).is_empty()
+  })
+}
