@@ -66,7 +66,7 @@ A warning is one line on standard error, beginning `error-ellipse: warning:`. It
 - **The fix is on the far side of the globe,** more than 90 degrees of longitude from the central meridian, the shorter way round. It's still projected, and the warning suggests checking the signs. A file gets one such warning, which gives the first such row as `line N`.
 
 ## What's proved
-The proofs cover what's refused, the step from sigmas and a correlation to the axes, and what's printed and copied. **That the ellipse is the right one for your fix is only partly proved.** The projection, turning a matrix and its unit into sigmas and a correlation, and the orientation's value are only tested.
+The proofs cover what's refused, which warnings are given, the step from sigmas and a correlation to the axes, and what's printed and copied. **That the ellipse is the right one for your fix is only partly proved.** The projection, turning a matrix and its unit into sigmas and a correlation, and the orientation's value are only tested.
 
 The rules hold with and without `--plan`, unless they say otherwise, in any run that doesn't panic. They take a covariance's signs, zeros and symmetry from its typed digits, and everything else from the nearest 64-bit floats. A covariance is "in range" if each variance is zero, or from 1e-50 to 1e50. That's a limit of the proofs, and not of the program.
 
@@ -89,9 +89,14 @@ These start from the file's rows and cells, since splitting it into those is onl
 
 - **No point is lost, added or moved.** The table has one row for each row after the header, in the same order. Each has that row's name, and the position, ellipse and note that a single run's code gives for that row's numbers. The table's header and ellipses are a plan's just when `--plan` is given.
 - **Bad rows.** A table is only printed if every row has as many cells as the header, and its fix and its errors are accepted. Otherwise the command exits with 1, prints no table and copies nothing. The rows that it lists as bad are just those that give no point, in order.
+- **Swallowed rows.** No table is printed if the header or a row is found to have a cell that may have swallowed rows. Finding such a cell is only tested.
 - **The header.** One that's accepted has each column that it needs just once, and none from the other set.
 - **Sigmas.** A negative sigma is refused, and so is a correlation beyond ±1.00001. Other sigmas, with a correlation short of that limit, are accepted as metres. They're flat if a sigma is zero or the correlation reaches ±1. Otherwise the correlation is used as it's typed, unless it's within 1e-14 of ±1.
 - **The copy.** It's made at most once, after the table is printed. Its lines read back as exactly the table's names and ellipses, in order, and end with `(95%)` just when `--plan` is given. The rules on trying the copy, the exit code and `--no-copy` are as for a single fix.
+
+### Warnings
+- A run that exits with 1 or 2 gets no warning. After a warning, the command always goes on to print the ellipse or the table.
+- By then, it has given each warning once if its rule calls for it, and no other, whatever `--plan` and `--no-copy` say. The far side is judged on the difference of the longitudes as a float. A file's warnings are given the ignored titles, and the line of the first row on the far side. Writing them out is only tested.
 
 ## What's only tested
 - The projection and its derivatives, against the exact projection in reference/exact.py on both sides of the globe, and against differences. That includes the Jacobian per metre, at the poles too, and choosing it for a covariance in metres.
@@ -99,9 +104,11 @@ These start from the file's rows and cells, since splitting it into those is onl
 - The orientation and its rounding, the grid position, the axes of a larger ellipse, and turning the matrix and its unit into sigmas and a correlation. The whole command is compared with the exact answers in reference/cases.txt, which reference/cases.py writes, with and without `--plan`.
 - That a run with `--plan` has the same grid position, notes, refusals and exit code as one without.
 - Deciding that a larger or smaller ellipse is close to flat, and recognising a covariance that's singular as it's typed, but not quite once it's read as floats.
-- Reading an entry's sign and digits from its text, and the sigmas and correlation of a covariance that isn't in range.
+- Reading an entry's sign and digits from its text, and the sigmas and correlation of a covariance that isn't in range, including the limit of ±1.00001.
 - That each argument reaches its place, and the easting and northing their labels.
-- Splitting a file into rows and cells, counting its lines, and writing out the reports of what's bad.
+- Splitting a file into rows and cells, counting its lines, and writing out the reports of what's bad. That includes dropping the blanks around a title.
+- That ditto marks in one column never lose a point in silence, and the number of commas that makes a cell with a line break bad.
+- The warnings' words, that each is one line, and that they don't change the exit code.
 - That a good header and a good row are accepted. Generated jobs are compared with a single run for each of their points.
 - A correlation whose nearest float is that of ±1.00001, and that a name is only quoted where it has to be.
 - That a job of 100,000 points is done in good time. It takes less than a second, and about 50 MB, with or without `--plan`.

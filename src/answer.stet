@@ -17,6 +17,7 @@ pub spec fn is_off_the_grid() -> Bool {
 
 pub fn Answer.new(grid: Projection, fix: Fix, covariance: Covariance) -> Answer {
   claim if covariance.is_moderate() { succeeds or is_off_the_grid() }
+  claim if succeeds { result.is_far_side == grid.is_far_side(fix) }
 
   projected = grid.project(fix) catch TooFarFromMeridian(_) { fail NoAnswer.too_far }
   jacobian = match covariance.measure {

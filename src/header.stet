@@ -41,6 +41,9 @@ pub data BadHeader { faults: List<HeaderFault> }
 
 pub fn Header.new(cells: [Text]) -> Header {
   claim if succeeds { result.titles == cells.map(cell => cell.lower_ascii()) }
+  claim if succeeds {
+    result.ignored_titles == cells.filter(cell => is_ignored_title(cell))
+  }
 
   titles = cells.map(cell => cell.lower_ascii())
   ignored_titles = cells.filter(cell => is_ignored_title(cell))
@@ -70,6 +73,8 @@ pub fn Header.new(cells: [Text]) -> Header {
 }
 
 fn is_ignored_title(cell: Str) -> Bool {
+  claim result == (cell != "" and every column: Column { cell.lower_ascii() != column.name })
+
   not cell.is_empty() and Column.from_name(cell.lower_ascii()) is none
 }
 

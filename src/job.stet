@@ -32,6 +32,19 @@ spec fn are_points_of(
   }
 }
 
+// Whether the job has each warning once if its rule calls for it, and otherwise not at all.
+spec fn Job.has_due_warnings(self, header: Header, rows: [Row], given_unit: Unit?) -> Bool {
+  has_sigmas = header.titles.has("sigma_north")
+  may_be_misnamed =
+    has_sigmas and not header.titles.has("correlation") and header.ignored_titles.size > 0
+  is_unit_ignored = has_sigmas and given_unit is some(:degrees | :arcseconds | :radians)
+  far_row = @points.find_where(point => point.answer.is_far_side)
+  @warnings.size == [may_be_misnamed, is_unit_ignored, far_row is not none].count(is_due => is_due)
+    and (not may_be_misnamed or @warnings.has(:no_correlation(header.ignored_titles)))
+    and (not is_unit_ignored or @warnings.has(:unit_ignored))
+    and if far_row is some(at) { at < rows.size and @warnings.has(:far_side(rows[at].line)) }
+}
+
 pub fn Job.new(file: [u8], given_unit: Unit?, grid: Projection) -> Job {
   claim if succeeds {
     rows = sheet.rows(file)
@@ -43,6 +56,11 @@ pub fn Job.new(file: [u8], given_unit: Unit?, grid: Projection) -> Job {
         given_unit else default_unit,
         grid,
       )
+  }
+
+  claim if succeeds {
+    rows = sheet.rows(file)
+    rows.size > 1 and result.has_due_warnings(header_of(rows[0]), rows[1..], given_unit)
   }
 
   claim if sheet.rows(file) returns rows and rows.size > 1 and header_of(rows[0]) returns header {
@@ -76,7 +94,10 @@ fn header_warnings(header: Header, given_unit: Unit?) -> List<Warning> {
 
 fn header_of(row: Row) -> Header {
   claim if succeeds {
-    row.content is :cells(cells) and result.titles == cells.map(cell => cell.lower_ascii())
+    row.content is :cells(cells)
+      and not may_have_swallowed_rows(cells, cells.size)
+      and result == Header(cells)
+      and result.titles == cells.map(cell => cell.lower_ascii())
   }
 
   fault: RowFault = match row.content {

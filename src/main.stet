@@ -174,6 +174,29 @@ claim before Job.new(file, unit, grid) {
     }
 }
 
+// By the time a job's table is printed, its warnings have been given, and no others.
+claim before io.write_stdout(_) {
+  is_single_fix()
+    or (last Job.new returned worked_out
+      and warn.calls.size == worked_out.warnings.size
+      and every due in worked_out.warnings {
+        any warn(given) returned _ { given == due }
+      })
+}
+
+// A single fix has had a warning just when it's on the far side.
+claim before io.write_stdout(_) {
+  every cli.read<Options>(_, _, _, _, _) returned options {
+    if options.latitude is some(latitude) and options.longitude is some(longitude) {
+      is_far_side = options.grid().is_far_side(Fix { latitude, longitude })
+      warn.calls.size == if is_far_side { 1 } else { 0 }
+        and every warn(given) returned _ { given == :far_side(none) }
+    }
+  }
+}
+
+claim before warn(_) { io.write_stdout never called }
+
 // The claims here see every way to print and to copy. `cli` only prints the help.
 claim never uses programs except [user.any_copy]
 claim never uses Stdout except [io.write_stdout, cli.read, cli.report]
@@ -193,6 +216,10 @@ fn main() -> u8 {
   claim if result == 1 or result == 2 {
     io.write_stdout never called and user.any_copy never called
   }
+
+  // A warning never stands in the way of the ellipse, and a run that's refused gets none.
+  claim after warn(_) returned _ { io.write_stdout called }
+  claim if result == 1 or result == 2 { warn never called }
 
   claim before io.write_stdout(_) { not is_single_fix() or work_out returned _ }
 
@@ -240,7 +267,15 @@ fn main() -> u8 {
       return exit_refused
     }
 
-    for doubt in warnings { warn(doubt) }
+    for at, doubt in warnings {
+      invariant warn.calls.size == at
+      invariant every due in warnings[..at] {
+        any warn(given) returned _ { given == due }
+      }
+
+      warn(doubt)
+    }
+
     (job_report.printed(points, options.style()), job_report.copied(points, options.style()))
   } else {
     answer = work_out(options) catch e {

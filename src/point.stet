@@ -74,6 +74,8 @@ pub fn Point.new(header: Header, cells: [Text], unit: Unit, grid: Projection) ->
     cells.size == header.titles.size and typed(header, cells, "name") == result.name
   }
 
+  claim if may_have_swallowed_rows(cells, header.titles.size) { fails BadCells.swallowed_rows }
+
   // The answer is the one that a single run gets from this row's numbers.
   claim if succeeds {
     typed(header, cells, "latitude")?.to_float() is some(north)

@@ -143,6 +143,10 @@ fn per_metre(per_latitude: GridVector, latitude: F64) -> Jacobian {
 // Whether the fix is more than 90 degrees of longitude from the central meridian, the shorter way
 // round. As they're typed, the two may be up to two turns apart.
 pub fn Projection.is_far_side(self, fix: Fix) -> Bool {
+  claim result == every turns in [-720.0, -360.0, 0.0, 360.0, 720.0] {
+    (fix.longitude - @central_meridian - turns).abs() > 90.0
+  }
+
   apart = (fix.longitude - @central_meridian).abs()
   90.0 < apart < 270.0 or 450.0 < apart < 630.0
 }
