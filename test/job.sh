@@ -58,6 +58,33 @@ awk -F, 'NR > 1 {
 }' out > annotations
 cmp annotations clipboard
 
+# Half of this job is on the far side, and it gets one warning for that.
+awk -F, -v OFS=, 'NR > 50001 { $2 = 52; $3 = -175 } { print }' job.csv > far.csv
+expect_exit 0 far.csv --no-copy
+cut -d, -f1 out | cmp - names
+[ "$(wc -l < err)" -eq 1 ]
+grep -q '^error-ellipse: warning: line 50002: .*far side' err
+
+# However many titles are ignored, one line lists them all.
+awk 'BEGIN {
+  for (i = 1; i <= 100000; i++) printf "c%d,", i
+  print "name,latitude,longitude,sigma_north,sigma_east"
+  for (i = 1; i <= 100000; i++) printf ","
+  print "A,52,5,0.03,0.04"
+}' > wide.csv
+expect_exit 0 wide.csv --no-copy
+[ "$(wc -l < err)" -eq 1 ]
+[ "$(tr , '\n' < err | grep -c '"c[0-9]*"$')" -eq 100000 ]
+
+# A warning that can't be written changes neither the table nor the exit code.
+if [ -c /dev/full ]; then
+  mv out wide-table
+  ln -sf /dev/full err
+  expect_exit 0 wide.csv --no-copy
+  rm err
+  cmp out wide-table
+fi
+
 # All but the last of these rows are bad, and none of their reports is dropped.
 cat bad.csv | expect_exit 1 -
 [ ! -s out ]
