@@ -96,7 +96,7 @@ These start from the file's rows and cells, since splitting it into those is onl
 
 ### Warnings
 - A run that exits with 1 or 2 gets no warning. After a warning, the command always goes on to print the ellipse or the table.
-- By then, it has given each warning once if its rule calls for it, and no other, whatever `--plan` and `--no-copy` say. The far side is judged on the difference of the longitudes as a float. A file's warnings are given the ignored titles, and the line of the first row on the far side. Writing them out is only tested.
+- By then, it has given each warning once if its rule calls for it, and no other, whatever `--plan` and `--no-copy` say. The far side is judged on the difference of the longitudes as a float. A file's warnings hold its ignored titles, and the line of its first row on the far side. Putting a warning into words on standard error is only tested.
 
 ## What's only tested
 - The projection and its derivatives, against the exact projection in reference/exact.py on both sides of the globe, and against differences. That includes the Jacobian per metre, at the poles too, and choosing it for a covariance in metres.
@@ -108,7 +108,7 @@ These start from the file's rows and cells, since splitting it into those is onl
 - That each argument reaches its place, and the easting and northing their labels.
 - Splitting a file into rows and cells, counting its lines, and writing out the reports of what's bad. That includes dropping the blanks around a title.
 - That ditto marks in one column never lose a point in silence, and the number of commas that makes a cell with a line break bad.
-- The warnings' words, that each is one line, and that they don't change the exit code.
+- That each warning reaches standard error as one line, with the right words, and doesn't change the exit code.
 - That a good header and a good row are accepted. Generated jobs are compared with a single run for each of their points.
 - A correlation whose nearest float is that of ±1.00001, and that a name is only quoted where it has to be.
 - That a job of 100,000 points is done in good time. It takes less than a second, and about 50 MB, with or without `--plan`.

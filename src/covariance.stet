@@ -14,6 +14,7 @@ pub table Unit | measure: Measure | size: F64 {
   metres       | :length          | 1.0
 }
 
+// A covariance's unit when --unit is left out.
 pub const default_unit = Unit.degrees
 
 // The entries as the surveyor gave them, in the square of a Unit.

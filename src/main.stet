@@ -195,6 +195,7 @@ claim before io.write_stdout(_) {
   }
 }
 
+// No warning comes later than that.
 claim before warn(_) { io.write_stdout never called }
 
 // The claims here see every way to print and to copy. `cli` only prints the help.
