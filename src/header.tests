@@ -1,12 +1,9 @@
-fn cells_of(line: Str) -> List<Text> { line.split(',').map(cell => copy cell) }
+import ./samples { cells_of, correlated_header, covariance_header, sigmas_header }
 
 fn faults_of(line: Str) -> List<HeaderFault> {
   _ = Header(cells_of(line)) catch e { return e.faults }
   []
 }
-
-const with_covariance = "name,latitude,longitude,lat_lat,lat_lon,lon_lat,lon_lon"
-const with_sigmas = "name,latitude,longitude,sigma_north,sigma_east"
 
 test "columns are found in any order and letter case, among others" {
   header = Header(cells_of("Code,LONGITUDE,,Latitude,code,Name,,Sigma_East,Sigma_North"))
@@ -16,13 +13,13 @@ test "columns are found in any order and letter case, among others" {
 }
 
 test "either set of columns will do, and the correlation may be left out" {
-  expect Header(cells_of(with_covariance)).errors == :covariance
-  expect Header(cells_of(with_sigmas)).errors == :sigmas
-  expect Header(cells_of("{with_sigmas},correlation")).errors == :sigmas
+  expect Header(cells_of(covariance_header)).errors == :covariance
+  expect Header(cells_of(sigmas_header)).errors == :sigmas
+  expect Header(cells_of(correlated_header)).errors == :sigmas
 }
 
 test "a column that's lacking or repeated is named" {
-  titles = cells_of(each(with_covariance, with_sigmas))
+  titles = cells_of(each(covariance_header, sigmas_header))
   title = titles[each(0..titles.size)]
   column = Column.from_name(title) else panic("it's a column")
   expect faults_of(titles.filter(other => other != title).join(",")) == [:lacks(column)]
@@ -36,7 +33,7 @@ test "all of a header's faults are found" {
 }
 
 test "even one column of the other set is a mix" {
-  expect faults_of("{with_sigmas},lon_lat") == [:mixes([:lon_lat, :sigma_north, :sigma_east])]
-  expect faults_of("{with_covariance},correlation")
+  expect faults_of("{sigmas_header},lon_lat") == [:mixes([:lon_lat, :sigma_north, :sigma_east])]
+  expect faults_of("{covariance_header},correlation")
     == [:mixes([:lat_lat, :lat_lon, :lon_lat, :lon_lon, :correlation])]
 }

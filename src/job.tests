@@ -1,8 +1,7 @@
-const zone_31 = Projection { central_meridian: 3.0, scale: 0.9996, false_easting: 5e5 }
-const with_sigmas = "name,latitude,longitude,sigma_north,sigma_east\n"
+import ./samples { cells_of, sigmas_header, zone_31_grid }
 
 fn complaints(file: [u8]) -> List<Text> {
-  _ = Job(file, :degrees, zone_31) catch e {
+  _ = Job(file, :degrees, zone_31_grid) catch e {
     return e.messages().map(message => message.unquoted())
   }
 
@@ -10,7 +9,11 @@ fn complaints(file: [u8]) -> List<Text> {
 }
 
 test "points keep their order, and names may repeat" {
-  points = Job("\n,,\n{with_sigmas}B,52,5,3,3\nA,52,3,1,1\nB,52,5,3,3\n", :degrees, zone_31).points
+  points = Job(
+    "\n,,\n{sigmas_header}\nB,52,5,3,3\nA,52,3,1,1\nB,52,5,3,3\n",
+    :degrees,
+    zone_31_grid,
+  ).points
   expect points.map(point => "{point.name} {point.answer.ellipse.semi_major}")
     == ["B 2.9995", "A 0.9996", "B 2.9995"]
 }
@@ -29,7 +32,7 @@ test "every bad row is reported, with its line and its reason" {
     "\"H,52,5,1,1",
     "I,52,5,1,1",
   ]
-  expect complaints(with_sigmas + rows.join("\n")) == [
+  expect complaints("{sigmas_header}\n" + rows.join("\n")) == [
     "line 3: the name holds a control character, such as a line break",
     "line 6: a sigma is negative",
     "line 7: the fix is more than 60 degrees of arc from the central meridian",
@@ -41,7 +44,7 @@ test "every bad row is reported, with its line and its reason" {
 }
 
 test "a file with no points is refused" {
-  expect complaints(each("", "\u{feff}\r\n", with_sigmas, "{with_sigmas},,,,\n\n"))
+  expect complaints(each("", "\u{feff}\r\n", "{sigmas_header}\n", "{sigmas_header}\n,,,,\n\n"))
     == ["the file has no points"]
 }
 
@@ -51,12 +54,12 @@ test "a header's faults are all reported, and the rows aren't looked at" {
     "the header lacks the column longitude",
     "the header mixes columns of a covariance and of sigmas: lat_lat, sigma_east",
   ]
-  expect complaints(concat(["\n", [u8(0xff), 0xfe], with_sigmas, "A\n"]))
+  expect complaints(concat(["\n", [u8(0xff), 0xfe], sigmas_header, "\nA\n"]))
     == ["line 2: the data isn't valid UTF-8"]
 }
 
 test "whatever follows a good row, the file gets its points or a complaint" (tail: List<u8>) {
-  job = Job(concat([with_sigmas, "A,52,5,1,1", tail]), :degrees, zone_31) catch e {
+  job = Job(concat([sigmas_header, "\nA,52,5,1,1", tail]), :degrees, zone_31_grid) catch e {
     expect not e.messages().is_empty()
     return
   }
@@ -83,11 +86,11 @@ test "blanks at the ends of a title change nothing, inside its quotes or outside
 ) {
   titles: List<Text> = ["correlation", "name", "latitude", "longitude", "sigma_north", "sigma_east"]
   row = "\r\n0.9,A,52,5,0.03,0.04\r\n"
-  expected = Job(titles.join(",") + row, :degrees, zone_31)
+  expected = Job(titles.join(",") + row, :degrees, zone_31_grid)
   for title in titles {
     for quote in ["", "\""] {
       typed = padded("{quote}{padded(title, inside)}{quote}", outside)
-      expect Job(titles.join(",").replace(title, typed) + row, :degrees, zone_31) == expected
+      expect Job(titles.join(",").replace(title, typed) + row, :degrees, zone_31_grid) == expected
     }
   }
 }
@@ -104,8 +107,8 @@ test "ditto marks in any one column never lose a point in silence" (
   for column in 0..5 + remarks {
     var file = ""
     for at in 0..row_count {
-      typed = if at == 0 { "x,{with_sigmas.trim()}" } else { "x,P{at},52,5,1,1" }
-      var cells: List<Text> = (typed + ",x".repeat(remarks - 1)).split(',').map(cell => copy cell)
+      typed = if at == 0 { "x,{sigmas_header}" } else { "x,P{at},52,5,1,1" }
+      var cells = cells_of(typed + ",x".repeat(remarks - 1))
       if marks.get(at) == true { cells[column] = ditto }
       file += cells.join(",") + line_end
     }
@@ -115,7 +118,7 @@ test "ditto marks in any one column never lose a point in silence" (
       start = "line {first * line_end.count("\n") + 1}: a quote {reason}"
       expect complaints(file).first()?.starts_with(start) == true
     } else {
-      expect Job(file, :degrees, zone_31).points.size == row_count - 1
+      expect Job(file, :degrees, zone_31_grid).points.size == row_count - 1
     }
   }
 }
@@ -125,7 +128,7 @@ test "a row is bad just when one cell has both a line break and a whole row's co
 ) {
   (line_break, commas) = (each("", "\n", "\r\n", "\r"), each(0..12))
   remark = "\"{",".repeat(commas / 2)}{line_break}{",".repeat(commas - commas / 2)}\""
-  file = "{with_sigmas.trim()}{",x".repeat(remarks)}\nA,52,5,1,1{",{remark}".repeat(remarks)}\n"
+  file = "{sigmas_header}{",x".repeat(remarks)}\nA,52,5,1,1{",{remark}".repeat(remarks)}\n"
   if line_break != "" and commas >= 5 + remarks - 1 {
     expect complaints(file) is [only] and only.starts_with("line 2: a quote may have swallowed")
   } else {

@@ -2,6 +2,7 @@
 import exec { Script }
 import server/scenarios { CommandResult, run_command, write_file }
 import ./ellipse { Degrees, Metres }
+import ./samples { correlated_header, covariance_header, sigmas_header }
 
 with scenarios
 
@@ -463,8 +464,6 @@ test "with --plan, it's still the axis of one sigma that can be too large" {
   })
 }
 
-const with_covariance = "name,latitude,longitude,lat_lat,lat_lon,lon_lat,lon_lon\n"
-const with_sigmas = "name,latitude,longitude,sigma_north,sigma_east\n"
 const table_heading = "name,easting_m,northing_m,semi_major_m,semi_minor_m,orientation_deg,note\n"
 
 fn run_job(file: Str, options: Str) -> CommandResult {
@@ -473,7 +472,7 @@ fn run_job(file: Str, options: Str) -> CommandResult {
 }
 
 test "a file of points gets a table, and one copy" {
-  file = with_covariance
+  file = "{covariance_header}\n"
     + "P1,48.8582,2.2945,4e-14,1e-14,1e-14,9e-14\n"
     + "P2,48.8606,2.3376,4e-14,6e-14,6e-14,9e-14\n"
     + "P1,48.853,2.3499,4e-10,-5.99999e-10,-5.99999e-10,9e-10\n"
@@ -511,7 +510,7 @@ test "a file is read as a spreadsheet saves it" {
 }
 
 test "sigmas and a correlation are read from standard input" {
-  input = "name,latitude,longitude,sigma_north,sigma_east,correlation\n"
+  input = "{correlated_header}\n"
     + "A,52,5,0.03,0.04,-0.6\nB,52,5,0.03,0.04,1\nC,52,5,0.03,0.04,-1.000005\n"
     + "D,52,5,3,4,0.999999\nE,52,3.002,0.05,0.01,0"
   stdout = table_heading
@@ -526,7 +525,7 @@ test "sigmas and a correlation are read from standard input" {
 }
 
 test "a file's points at the poles keep their width in metres" {
-  file = with_covariance
+  file = "{covariance_header}\n"
     + "North,90,33,0.0009,0,0,0.0001\nNear,89.998,33,0.0009,0,0,0.0001\n"
     + "South,-90,33,0.0009,0,0,0.0001\n"
   stdout = table_heading
@@ -539,7 +538,7 @@ test "a file's points at the poles keep their width in metres" {
 }
 
 test "bad rows are all reported, and nothing is printed or copied" {
-  file = "name,latitude,longitude,sigma_north,sigma_east,remark\n"
+  file = "{sigmas_header},remark\n"
     + "A,52,5,0.03,0.04,\"two\nlines\"\nB,52,5,-0.03,0.04,\n\nC,52,5,0.03,0.04,\nD,95,5,0.03,0.04,\n"
   stderr = "error-ellipse: line 4: a sigma is negative\n"
     + "error-ellipse: line 7: latitude has to be from -90 to 90 degrees\n"
@@ -553,7 +552,7 @@ test "a file that's missing, has no points or lacks a column is refused" {
   with_tool(() => {
     arguments = "--points job.csv {zone_31}"
     expect_refusal(arguments, 1, "the file can't be read: \"job.csv\": no such file or folder")
-    write_file("job.csv", with_sigmas)
+    write_file("job.csv", "{sigmas_header}\n")
     expect_refusal(arguments, 1, "the file has no points")
     write_file(
       "job.csv",
@@ -564,8 +563,7 @@ test "a file that's missing, has no points or lacks a column is refused" {
 }
 
 test "a name that a spreadsheet would run stays as it's typed" {
-  file = "name,latitude,longitude,sigma_north,sigma_east,correlation\n"
-    + "=A1,52,5,0.03,0.04,-0.6\nRound,52,5,0.008,0.0083,0\n"
+  file = "{correlated_header}\n=A1,52,5,0.03,0.04,-0.6\nRound,52,5,0.008,0.0083,0\n"
   stdout = table_heading
     + "=A1,637294.3659,5762926.8129,0.0453,0.0212,120.46,\n"
     + "Round,637294.3659,5762926.8129,0.0083,0.0080,88.42,\n"
@@ -587,19 +585,17 @@ test "a file with semicolons or tabs between its cells is refused" {
 
 test "a job's copy that fails is reported, and the table is still printed" {
   with_tool(clipboard_code: 1, () => {
-    result = run_job("{with_sigmas}E,52,3.002,0.05,0.01", zone_31)
+    result = run_job("{sigmas_header}\nE,52,3.002,0.05,0.01", zone_31)
     expect result.exit_code == 4 and result.stderr.starts_with("error-ellipse: nothing was copied")
     expect result.stdout == "{table_heading}E,500137.3011,5761038.2145,0.0500,0.0100,0.00,\n"
   })
 }
 
-const with_correlation = "name,latitude,longitude,sigma_north,sigma_east,correlation\n"
-
 const plan_table_heading =
   "name,easting_m,northing_m,semi_major_95_mm,semi_minor_95_mm,orientation_deg,note\n"
 
 test "with --plan, a file's table and its copy are at 95%" {
-  file = with_correlation
+  file = "{correlated_header}\n"
     + "A,52,5,0.03,0.04,-0.6\nB,52,5,0.03,0.04,1\n\"Pier 2, north\",52,5,3,4,0.999999\nD,52,5,0,0,0\n"
   stdout = plan_table_heading
     + "A,637294.3659,5762926.8129,111,52,120,\n"
@@ -617,7 +613,7 @@ test "with --plan, a file's table and its copy are at 95%" {
 }
 
 test "a plan's table is rounded once, from the unrounded ellipses" {
-  file = with_correlation
+  file = "{correlated_header}\n"
     + "Round,52,5,0.008,0.0083,0\nOval,52,5,0.00997,0.01004,0\n"
     + "Once,52,5,0.012,0.009,0.264\nThin,52,2,0.01,0.0001,0.3\n"
   stdout = plan_table_heading
@@ -632,7 +628,7 @@ test "a plan's table is rounded once, from the unrounded ellipses" {
 
 test "with --plan, a bad row still stops the table" {
   with_tool(() => {
-    write_file("job.csv", "{with_correlation}A,52,5,0.03,0.04,-0.6\nB,52,5,-0.03,0.04,0\n")
+    write_file("job.csv", "{correlated_header}\nA,52,5,0.03,0.04,-0.6\nB,52,5,-0.03,0.04,0\n")
     expect_refusal("--points job.csv --plan {zone_31}", 1, "line 3: a sigma is negative")
   })
 }
@@ -645,7 +641,7 @@ test "each row is what its point gets in a run of its own" (points: DrawnJob, un
   (flag, heading) = each(("", table_heading), (" --plan", plan_table_heading))
   options = "{zone_31} --false-northing -7 --unit {unit.name}{flag}"
   with_tool(() => {
-    var all_rows: Text = with_covariance, good_rows: Text = with_covariance
+    var all_rows = "{covariance_header}\n", good_rows = "{covariance_header}\n"
     var stdout: Text = heading, annotations = List<Text>(), bad_lines = List<Text>()
     var warned = ""
     for index, point in points {
@@ -692,7 +688,7 @@ test "a column is found under a title that has unseen characters at its ends" {
     + "0.9,A,52,5,0.03,0.04\n"
   stdout = "{plan_table_heading}A,637294.3659,5762926.8129,120,26,52,\n"
   with_tool(() => {
-    for input in [file, with_correlation.replace("\n", "\u{a0}\n") + "A,52,5,0.03,0.04,0.9\n"] {
+    for input in [file, "{correlated_header}\u{a0}\nA,52,5,0.03,0.04,0.9\n"] {
       expect run_job(input, "--plan {zone_31} --no-copy") == CommandResult { stdout }
     }
   })
@@ -707,7 +703,7 @@ fn no_correlation_warning(titles: Str) -> Text {
 
 test "a correlation under another name isn't used, and gets a warning" {
   title = each("corr", "rho")
-  file = "name,latitude,longitude,sigma_north,sigma_east,{title}\nA,52,5,0.03,0.04,0.9\n"
+  file = "{sigmas_header},{title}\nA,52,5,0.03,0.04,0.9\n"
   with_tool(() => {
     expect run_job(file, "--plan {zone_31} --no-copy") == CommandResult {
       stdout: "{plan_table_heading}A,637294.3659,5762926.8129,98,73,88,\n",
@@ -735,10 +731,10 @@ fn outcome_of(arguments: Str) -> (Int, Text, Text?) {
   (result.exit_code, result.stdout, if is_copied { Exec.stdin_of(earlier_copies) } else { none })
 }
 
-table ErrorsAs | header: Str      | cells: Str {
-  matrix       | with_covariance  | "4e-4,1e-4,1e-4,9e-4"
-  sigmas       | with_sigmas      | "0.03,0.04"
-  correlated   | with_correlation | "0.03,0.04,0.9"
+table ErrorsAs | header: Str       | cells: Str {
+  matrix       | covariance_header | "4e-4,1e-4,1e-4,9e-4"
+  sigmas       | sigmas_header     | "0.03,0.04"
+  correlated   | correlated_header | "0.03,0.04,0.9"
 }
 
 table OtherTitle | typed: Str       | listed: Str? {
@@ -758,8 +754,8 @@ test "a warning lists the ignored titles just when one of them could be the corr
   titles = others.map(other => "{other.typed},").join("")
   listed = others.filter_map(other => other.listed)
   with_tool(() => {
-    write_file("plain.csv", "{errors.header}{row}")
-    write_file("job.csv", "{titles}{errors.header}{"0.5,".repeat(others.size)}{row}")
+    write_file("plain.csv", "{errors.header}\n{row}")
+    write_file("job.csv", "{titles}{errors.header}\n{"0.5,".repeat(others.size)}{row}")
     expect outcome_of("--points job.csv {zone_31}") == outcome_of("--points plain.csv {zone_31}")
 
     warnings = warnings_of("--points job.csv {zone_31}")
@@ -775,7 +771,7 @@ const swallowed = "a quote may have swallowed the rows below: "
   + "a cell holds a line break and enough commas for a whole row"
 
 test "ditto marks in two rows running are refused" {
-  file = "name,latitude,longitude,sigma_north,sigma_east,remark\nA,52,5,0.03,0.04,iron pin\n"
+  file = "{sigmas_header},remark\nA,52,5,0.03,0.04,iron pin\n"
     + "B,52.001,5,0.03,0.04,\"\nC,52.002,5,0.03,0.04,\"\nD,52.003,5,0.03,0.04,nail\n"
   with_tool(() => {
     write_file("job.csv", file)
@@ -784,7 +780,7 @@ test "ditto marks in two rows running are refused" {
 }
 
 test "a remark may have a line break and fewer commas than a row, or commas alone" {
-  file = "name,latitude,longitude,sigma_north,sigma_east,correlation,remark\n"
+  file = "{correlated_header},remark\n"
     + "A,52,5,0.03,0.04,-0.6,\"iron pin, rusty, bent,\nsee photos 3, 4, 5\"\n"
     + "B,52,5,0.03,0.04,1,\"photos 1, 2, 3, 4, 5, 6, 7, 8\"\n"
   stdout = table_heading
@@ -813,7 +809,7 @@ test "a fix on the far side is projected, and gets a warning" {
 }
 
 test "a file gets one warning, for its first row on the far side" {
-  file = "{with_sigmas}A,40.7,-74,0.02,0.01\nB,40.7,74,0.02,0.01\nC,40.8,74,0.02,0.01\n"
+  file = "{sigmas_header}\nA,40.7,-74,0.02,0.01\nB,40.7,74,0.02,0.01\nC,40.8,74,0.02,0.01\n"
   stdout = table_heading
     + "A,584482.3523,4505935.8694,0.0200,0.0100,179.35,\n"
     + "B,3132940.5021,15000048.1448,0.0217,0.0109,21.41,\n"
@@ -840,7 +836,7 @@ test "the far side gets its warning, however the longitudes are written" (
   grid = "--central-meridian {meridian} --scale 1"
   variance = if is_refused { -1 } else { 1 }
   with_tool(() => {
-    var file: Text = with_covariance, first_warning = List<Text>()
+    var file = "{covariance_header}\n", first_warning = List<Text>()
     for longitude in drawn.map(longitude_near) {
       is_warned = (longitude - F64(meridian)).to_radians().cos() < 0.0 and not is_refused
       expect warnings_of("52 {longitude} --covariance {variance} 0 0 1 {grid}")
@@ -885,7 +881,7 @@ test "sigmas stay in metres, and a --unit that says otherwise gets a warning" {
   stdout = "{plan_table_heading}A,637294.3659,5762926.8129,5,2,88,\n"
   with_tool(() => {
     expect run_job(
-      "{with_sigmas}A,52,5,0.001,0.002\n",
+      "{sigmas_header}\nA,52,5,0.001,0.002\n",
       "--plan --unit arcseconds {zone_31} --no-copy",
     ) == CommandResult { stdout, stderr: unit_warning }
   })
@@ -895,19 +891,19 @@ test "a --unit is either the one that's used, or gets a warning" {
   (errors, unit) = (each(ErrorsAs.all), each("", "degrees", "arcseconds", "radians", "metres"))
   arguments = "--points job.csv {zone_31}" + if unit == "" { "" } else { " --unit {unit}" }
   with_tool(() => {
-    write_file("job.csv", "{errors.header}A,52,5,{errors.cells}\n")
+    write_file("job.csv", "{errors.header}\nA,52,5,{errors.cells}\n")
     is_as_metres = outcome_of(arguments) == outcome_of("--points job.csv {zone_31} --unit metres")
     expect is_as_metres == (errors != :matrix or unit == "metres")
     expect warnings_of(arguments)
       == if is_as_metres and unit is not "" | "metres" { [unit_warning] } else { List<Text>() }
 
-    write_file("job.csv", "{errors.header}A,95,5,{errors.cells}\n")
+    write_file("job.csv", "{errors.header}\nA,95,5,{errors.cells}\n")
     expect warnings_of(arguments).is_empty()
   })
 }
 
 test "a file may get all three warnings, and still gets them if the copy fails" {
-  file = "rho,{with_sigmas}0.9,A,52,-175,0.03,0.04\n"
+  file = "rho,{sigmas_header}\n0.9,A,52,-175,0.03,0.04\n"
   stderr = no_correlation_warning(`"rho"`) + unit_warning + far_side_warning("line 2: ")
   with_tool(clipboard_code: 1, () => {
     result = run_job(file, "--unit radians {zone_31}")

@@ -1,11 +1,7 @@
-const zone_31 = Projection { central_meridian: 3.0, scale: 0.9996, false_easting: 5e5 }
-const with_covariance = "name,latitude,longitude,lat_lat,lat_lon,lon_lat,lon_lon"
-const with_sigmas = "name,latitude,longitude,sigma_north,sigma_east,correlation"
-
-fn cells_of(line: Str) -> List<Text> { line.split(',').map(cell => copy cell) }
+import ./samples { cells_of, correlated_header, covariance_header, zone_31_grid }
 
 fn point_of(titles: Str, row: Str, unit: Unit = :degrees) -> Point {
-  Point(Header(cells_of(titles)), cells_of(row), unit, zone_31)
+  Point(Header(cells_of(titles)), cells_of(row), unit, zone_31_grid)
 }
 
 fn Point.summary(self) -> Text {
@@ -15,27 +11,28 @@ fn Point.summary(self) -> Text {
 
 test "a covariance is in the square of the unit, and sigmas are always in metres" {
   in_metres = "007 448251.7952 0.0303 0.0195 79.63"
-  expect point_of(with_covariance, "007,48.8582,2.2945,4e-14,1e-14,1e-14,9e-14").summary()
+  expect point_of(covariance_header, "007,48.8582,2.2945,4e-14,1e-14,1e-14,9e-14").summary()
     == "007 448251.7952 0.0239 0.0202 43.77"
-  expect point_of(with_covariance, "007,48.8582,2.2945,4e-4,1e-4,1e-4,9e-4", :metres).summary()
+  expect point_of(covariance_header, "007,48.8582,2.2945,4e-4,1e-4,1e-4,9e-4", :metres).summary()
     == in_metres
-  expect point_of(with_sigmas, "007,48.8582,2.2945,0.02,0.03,0.16666667", each(Unit.all)).summary()
+  expect point_of(correlated_header, "007,48.8582,2.2945,0.02,0.03,0.16666667", each(Unit.all))
+      .summary()
     == in_metres
 }
 
 test "a row has as many cells as the header" {
-  expect point_of(with_sigmas, "A,52,5,1,1") fails BadCells.wrong_count(5, 6)
-  expect point_of(with_sigmas, "A,52,5,1,1,0,") fails BadCells.wrong_count(7, 6)
+  expect point_of(correlated_header, "A,52,5,1,1") fails BadCells.wrong_count(5, 6)
+  expect point_of(correlated_header, "A,52,5,1,1,0,") fails BadCells.wrong_count(7, 6)
 }
 
 test "a name can't be empty or hold a control character" {
-  expect point_of(with_sigmas, ",52,5,1,1,0") fails BadCells.empty_name
+  expect point_of(correlated_header, ",52,5,1,1,0") fails BadCells.empty_name
   name = each("a\nb", "a\r", "\ta", "\u{0}", "\u{1f}", "a\u{7f}", "a\u{85}", "\u{9f}")
-  expect point_of(with_sigmas, "{name},52,5,1,1,0") fails BadCells.control_in_name
+  expect point_of(correlated_header, "{name},52,5,1,1,0") fails BadCells.control_in_name
 }
 
 test "a cell that isn't a number is named by its column" {
-  (titles, row) = each((with_covariance, "A,52,5,1,0,0,1"), (with_sigmas, "A,52,5,1,1,0"))
+  (titles, row) = each((covariance_header, "A,52,5,1,0,0,1"), (correlated_header, "A,52,5,1,1,0"))
   var cells = cells_of(row)
   at = each(1..cells.size)
   cells[at] = each("", "x", "nan", "inf", "1e999", "1 2", "0x1", "1_0", "1\t")
@@ -45,7 +42,10 @@ test "a cell that isn't a number is named by its column" {
 
 test "a fix has the same limits as on the command line" {
   sign = each("", "-", "+")
-  expect point_of(with_sigmas, "A,{sign}90,{sign}360,1,1,0").name == "A"
-  expect point_of(with_sigmas, "A,{sign}90.001,5,1,1,0") fails BadCells.latitude_out_of_range
-  expect point_of(with_sigmas, "A,52,{sign}360.001,1,1,0") fails BadCells.longitude_out_of_range
+  expect point_of(correlated_header, "A,{sign}90,{sign}360,1,1,0").name == "A"
+  expect point_of(correlated_header, "A,{sign}90.001,5,1,1,0") fails BadCells.latitude_out_of_range
+  expect point_of(
+    correlated_header,
+    "A,52,{sign}360.001,1,1,0",
+  ) fails BadCells.longitude_out_of_range
 }
