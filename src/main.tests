@@ -1,34 +1,15 @@
 // These tests run the real main on a simulated machine. The ellipses are from reference/exact.py.
-import exec { Script }
 import server/scenarios { CommandResult, run_command, write_file }
 import ./ellipse { Degrees, Metres }
+import ./end_to_end/helpers {
+  copied, exact_cases, expect_refusal, far_side_warning, flat_note, nearly_flat_note,
+  no_correlation_warning, one_sigma_heading, paris, paris_annotation, paris_heading, plan_heading,
+  plan_table_heading, run_job, table_heading, too_large, unit_warning, warning_start, with_tool,
+  zone_31,
+}
 import ./samples { correlated_header, covariance_header, sigmas_header }
 
 with scenarios
-
-const zone_31 = "--central-meridian 3 --scale 0.9996 --false-easting 500000"
-const paris = "48.8582 2.2945 --central-meridian 3 --scale 0.9996 --false-easting 500000"
-
-const paris_heading = "grid position: easting 448251.7952 m, northing 5411932.6777 m\n"
-  + "error ellipse (one sigma, oriented clockwise from grid north):\n"
-
-const paris_annotation = "semi-major 0.0239 m, semi-minor 0.0202 m, orientation 43.77 deg"
-
-const copied = "copied the semi-axes and orientation to the clipboard\n"
-
-// Runs a scene on a desktop whose clipboard program exits with `clipboard_code`.
-fn with_tool(clipboard_code: Int = 0, scene: fn()) {
-  scenarios.run(main, autostart: false, settings: ["DISPLAY=:0"], () => {
-    Exec.only_scripts = true
-    Exec.register("xclip", Script { code: clipboard_code, steps: [:read_to_end] })
-    scene()
-  })
-}
-
-fn expect_refusal(arguments: Str, exit_code: Int, message: Str) {
-  expect run_command(arguments) == CommandResult { exit_code, stderr: "error-ellipse: {message}\n" }
-  expect Exec.calls.is_empty()
-}
 
 test "the fix and its ellipse are placed on the grid" {
   covariance = each(
@@ -95,7 +76,7 @@ test "a flat covariance is pointed out, and still gives an ellipse" {
   with_tool(() => {
     expect run_command("{paris} --covariance 1e-10 3e-10 3e-10 9e-10") == CommandResult {
       stdout: "{paris_heading}semi-major 2.4654 m, semi-minor 0.0000 m, orientation 63.73 deg\n"
-        + "note: the covariance is flat along some direction, so the semi-minor axis is zero\n",
+        + flat_note,
       stderr: copied,
     }
   })
@@ -107,7 +88,7 @@ test "so is one whose variance is too small for a float to hold" {
   with_tool(() => {
     expect run_command("{paris} --covariance {covariance}") == CommandResult {
       stdout: "{paris_heading}semi-major 73352.3484 m, semi-minor 0.0000 m, orientation 90.53 deg\n"
-        + "note: the covariance is flat along some direction, so the semi-minor axis is zero\n",
+        + flat_note,
       stderr: copied,
     }
   })
@@ -117,7 +98,7 @@ test "so is one that's close to flat" {
   with_tool(() => {
     expect run_command("{paris} --covariance 1e-10 3e-10 3e-10 9.00001e-10") == CommandResult {
       stdout: "{paris_heading}semi-major 2.4654 m, semi-minor 0.0010 m, orientation 63.73 deg\n"
-        + "note: the covariance is close to flat along some direction, so the ellipse is nearly a line\n",
+        + nearly_flat_note,
       stderr: copied,
     }
   })
@@ -167,7 +148,6 @@ test "a fault in the covariance is refused even if it's too small for a float to
 }
 
 test "an answer that would be wrong or infinite is refused" {
-  too_large = "the ellipse or the grid position is too large to write down"
   with_tool(() => {
     expect_refusal(
       "0 90 --covariance 1 0 0 1 --central-meridian 0 --scale 1",
@@ -239,23 +219,19 @@ fn read_back(line: Str) -> (Metres, Metres, Degrees)? {
   (try Metres.read(major), try Metres.read(minor), try Degrees.read(angle))
 }
 
-const exact_cases: Str = embed "../reference/cases.txt"
-
 test "all over the globe, what's printed is the exact answer, rounded" {
-  lines = exact_cases.lines()
-  (arguments, some(answer)) = lines[each(0..lines.size)].cut('|') else panic("a case has a bar")
-  [easting, northing, major, minor, orientation] =
-    answer.words().filter_map(word => word.to_float()) else panic("a case has five numbers")
+  cases = exact_cases()
+  exact = cases[each(0..cases.size)]
   with_tool(() => {
-    result = run_command(arguments)
+    result = run_command(exact.arguments)
     expect result.exit_code == 0
     numbers = result.stdout.words().filter_map(word => word.to_float())
     expect numbers.size == 5
 
     // That's half of the last digit, and for a position the series' error of 0.02 mm as well.
-    expect numbers[0].is_near(easting, 7e-5) and numbers[1].is_near(northing, 7e-5)
-    expect numbers[2].is_near(major, 5.1e-5) and numbers[3].is_near(minor, 5.1e-5)
-    expect [0.0, 180.0].any(turn => (numbers[4] + turn).is_near(orientation, 5.001e-3))
+    expect numbers[0].is_near(exact.easting, 7e-5) and numbers[1].is_near(exact.northing, 7e-5)
+    expect numbers[2].is_near(exact.major, 5.1e-5) and numbers[3].is_near(exact.minor, 5.1e-5)
+    expect [0.0, 180.0].any(turn => (numbers[4] + turn).is_near(exact.orientation, 5.001e-3))
   })
 }
 
@@ -380,8 +356,6 @@ test "a scale that makes up for a smaller covariance gives the same ellipse" (sh
   })
 }
 
-const plan_heading = "error ellipse (95%, oriented clockwise from grid north):\n"
-
 test "--plan prints the ellipse at 95%, and copies that line" {
   (arguments, position, annotation, note) = each(
     (
@@ -394,7 +368,7 @@ test "--plan prints the ellipse at 95%, and copies that line" {
       "48.8606 2.3376 --covariance 4e-14 6e-14 6e-14 9e-14 {zone_31}",
       "easting 451415.4703 m, northing 5412171.0444 m",
       "semi-major 77 mm, semi-minor 0 mm, orientation 45 deg (95%)",
-      "note: the covariance is flat along some direction, so the semi-minor axis is zero\n",
+      flat_note,
     ),
     (
       "-33.8568 151.2151 --covariance 400 -150 -150 900 --unit metres --central-meridian 153 "
@@ -414,19 +388,17 @@ test "--plan prints the ellipse at 95%, and copies that line" {
 }
 
 test "all over the globe, a plan's ellipse is the exact one at 95%, rounded" {
-  lines = exact_cases.lines()
-  (arguments, some(answer)) = lines[each(0..lines.size)].cut('|') else panic("a case has a bar")
-  [_, _, exact_major, exact_minor, exact_orientation] =
-    answer.words().filter_map(word => word.to_float()) else panic("a case has five numbers")
+  cases = exact_cases()
+  exact = cases[each(0..cases.size)]
   with_tool(() => {
-    expect run_command("{arguments} --plan").exit_code == 0
+    expect run_command("{exact.arguments} --plan").exit_code == 0
     [major, minor, orientation] = Exec.stdin_of(0).words().filter_map(word => word.to_int())
       else panic("there are three whole numbers")
 
     // The exact axes are written to a micron, which leaves 0.0013 mm of doubt at 95%.
-    expect F64(major).is_near(exact_major * 2447.7468306808165, 0.502)
-    expect F64(minor).is_near(exact_minor * 2447.7468306808165, 0.502)
-    expect [0, 180].any(turn => F64(orientation + turn).is_near(exact_orientation, 0.500001))
+    expect F64(major).is_near(exact.major * 2447.7468306808165, 0.502)
+    expect F64(minor).is_near(exact.minor * 2447.7468306808165, 0.502)
+    expect [0, 180].any(turn => F64(orientation + turn).is_near(exact.orientation, 0.500001))
   })
 }
 
@@ -457,18 +429,10 @@ test "--plan changes nothing but the ellipse's two lines" (
 
 test "with --plan, it's still the axis of one sigma that can be too large" {
   start = "0 0 --central-meridian 0 --scale 1 --unit metres --plan --covariance"
-  too_large = "the ellipse or the grid position is too large to write down"
   with_tool(() => {
     expect_refusal("{start} 8.6e29 0 0 0", 1, too_large)
     expect run_command("{start} 8.5e29 0 0 0").exit_code == 0
   })
-}
-
-const table_heading = "name,easting_m,northing_m,semi_major_m,semi_minor_m,orientation_deg,note\n"
-
-fn run_job(file: Str, options: Str) -> CommandResult {
-  write_file("job.csv", file)
-  run_command("--points job.csv {options}")
 }
 
 test "a file of points gets a table, and one copy" {
@@ -591,9 +555,6 @@ test "a job's copy that fails is reported, and the table is still printed" {
   })
 }
 
-const plan_table_heading =
-  "name,easting_m,northing_m,semi_major_95_mm,semi_minor_95_mm,orientation_deg,note\n"
-
 test "with --plan, a file's table and its copy are at 95%" {
   file = "{correlated_header}\n"
     + "A,52,5,0.03,0.04,-0.6\nB,52,5,0.03,0.04,1\n\"Pier 2, north\",52,5,3,4,0.999999\nD,52,5,0,0,0\n"
@@ -694,13 +655,6 @@ test "a column is found under a title that has unseen characters at its ends" {
   })
 }
 
-const warning_start = "error-ellipse: warning: "
-
-fn no_correlation_warning(titles: Str) -> Text {
-  "{warning_start}there's no correlation column, so the correlation is taken as 0. "
-    + "These columns are ignored: {titles}\n"
-}
-
 test "a correlation under another name isn't used, and gets a warning" {
   title = each("corr", "rho")
   file = "{sigmas_header},{title}\nA,52,5,0.03,0.04,0.9\n"
@@ -791,16 +745,11 @@ test "a remark may have a line break and fewer commas than a row, or commas alon
   })
 }
 
-fn far_side_warning(place: Str) -> Text {
-  "{warning_start}{place}the fix is on the far side of the globe, more than 90 degrees of longitude "
-    + "from the central meridian: check the signs of both\n"
-}
-
 test "a fix on the far side is projected, and gets a warning" {
   start = "40.7 -74 --covariance 0.0004 0 0 0.0001 --unit metres --scale 0.9996 "
     + "--false-easting 500000 --no-copy --central-meridian"
   stdout = "grid position: easting -2132940.5021 m, northing 15000048.1448 m\n"
-    + "error ellipse (one sigma, oriented clockwise from grid north):\n"
+    + one_sigma_heading
     + "semi-major 0.0217 m, semi-minor 0.0109 m, orientation 158.59 deg\n"
   with_tool(() => {
     expect run_command("{start} 75") == CommandResult { stdout, stderr: far_side_warning("") }
@@ -875,8 +824,6 @@ test "the far side starts just past 90 degrees of longitude, the shorter way rou
   })
 }
 
-const unit_warning = "{warning_start}sigmas are always in metres, so --unit is ignored\n"
-
 test "sigmas stay in metres, and a --unit that says otherwise gets a warning" {
   stdout = "{plan_table_heading}A,637294.3659,5762926.8129,5,2,88,\n"
   with_tool(() => {
@@ -915,9 +862,9 @@ test "a file may get all three warnings, and still gets them if the copy fails" 
 test "a covariance whose correlation is exactly 1.00001 is flat" {
   covariance = "0.000001 0.00001700017 0.00001700017 0.000289"
   stdout = "grid position: easting 637294.3659 m, northing 5762926.8129 m\n"
-    + "error ellipse (one sigma, oriented clockwise from grid north):\n"
+    + one_sigma_heading
     + "semi-major 0.0170 m, semi-minor 0.0000 m, orientation 85.06 deg\n"
-    + "note: the covariance is flat along some direction, so the semi-minor axis is zero\n"
+    + flat_note
   with_tool(() => {
     expect run_command("52 5 --covariance {covariance} --unit metres {zone_31} --no-copy")
       == CommandResult { stdout }
