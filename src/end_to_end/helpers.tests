@@ -64,6 +64,8 @@ pub fn expect_refusal(arguments: Str, exit_code: Int, message: Str) {
   expect Exec.calls.is_empty()
 }
 
+pub type AnyLatitude = Int where -900 <= it <= 900  // In tenths of a degree.
+
 // The ellipse is of one sigma. Its lengths are in metres, and its orientation in degrees.
 pub data ExactCase {
   arguments: Str,
