@@ -39,6 +39,18 @@ test "so is one that's close to flat" {
   })
 }
 
+test "a correlation just short of 1 is close to flat, and keeps its minor axis" {
+  covariance = "0.01 0.01999996 0.01999996 0.04 --unit arcseconds"
+  stdout = "grid position: easting 637294.3659 m, northing 5762926.8129 m\n"
+    + one_sigma_heading
+    + "semi-major 4.9094 m, semi-minor 0.0048 m, orientation 49.41 deg\n"
+    + nearly_flat_note
+  with_tool(() => {
+    expect run_command("52 5 --covariance {covariance} {zone_31} --no-copy")
+      == CommandResult { stdout }
+  })
+}
+
 test "a covariance whose correlation is exactly 1.00001 is flat" {
   covariance = "0.000001 0.00001700017 0.00001700017 0.000289"
   stdout = "grid position: easting 637294.3659 m, northing 5762926.8129 m\n"
@@ -101,6 +113,17 @@ test "at a pole the ellipse is a line, however large the longitude's variance is
     result = run_command("90 0 --covariance 1e-18 0 0 1e16 --central-meridian 0 --scale 1")
     expect result.stdout.contains("semi-major 0.0001 m, semi-minor 0.0000 m, orientation 0.00 deg")
     expect result.stdout.contains("note: the covariance is close to flat")
+  })
+}
+
+test "at a pole, the line runs along the given longitude" {
+  stdout = "grid position: easting 500000.0000 m, northing 9997964.9430 m\n"
+    + one_sigma_heading
+    + "semi-major 0.0320 m, semi-minor 0.0000 m, orientation 150.00 deg\n"
+    + nearly_flat_note
+  with_tool(() => {
+    expect run_command("90 33 --covariance 2.5e-17 0 0 1e-12 --unit radians {zone_31} --no-copy")
+      == CommandResult { stdout }
   })
 }
 

@@ -40,6 +40,14 @@ test "--plan prints the ellipse at 95%, and copies that line" {
   })
 }
 
+test "an orientation that rounds to 180 degrees goes on the plan as 0" {
+  arguments = "52 3.4 --covariance 0.0009 0 0 0.0001 --unit metres --plan {zone_31} --no-copy"
+  stdout = "grid position: easting 527460.1642 m, northing 5761113.7472 m\n"
+    + plan_heading
+    + "semi-major 73 mm, semi-minor 24 mm, orientation 0 deg (95%)\n"
+  with_tool(() => { expect run_command(arguments) == CommandResult { stdout } })
+}
+
 test "all over the globe, a plan's ellipse is the exact one at 95%, rounded" {
   cases = exact_cases()
   exact = cases[each(0..cases.size)]

@@ -192,6 +192,15 @@ test "a file that's missing, has no points or lacks a column is refused" {
   })
 }
 
+test "a correlation can't go with a covariance" {
+  mixes = "the header mixes columns of a covariance and of sigmas: "
+    + "lat_lat, lat_lon, lon_lat, lon_lon, correlation"
+  with_tool(() => {
+    write_file("job.csv", "{covariance_header},correlation\nA,52,5,4e-14,0,0,9e-14,0.5\n")
+    expect_refusal("--points job.csv {zone_31} --no-copy", 1, mixes)
+  })
+}
+
 test "a file with semicolons or tabs between its cells is refused" {
   file = "name;latitude;longitude;sigma_north;sigma_east\nA;52;5;0,03;0,04\n"
   between = each(";", "\t")
@@ -211,5 +220,13 @@ test "ditto marks in two rows running are refused" {
   with_tool(() => {
     write_file("job.csv", file)
     expect_refusal("--points job.csv {zone_31}", 1, "line 3: {swallowed}")
+  })
+}
+
+test "so are ditto marks in the header and the first row" {
+  file = "{sigmas_header},\"\nA,52,5,0.03,0.04,\"\nB,52.001,5,0.03,0.04,nail\n"
+  with_tool(() => {
+    write_file("job.csv", file)
+    expect_refusal("--points job.csv {zone_31} --no-copy", 1, "line 1: {swallowed}")
   })
 }

@@ -3,7 +3,7 @@ import server/scenarios { CommandResult, run_command }
 import ../ellipse { Degrees, Metres }
 import ./helpers {
   AnyLatitude, copied, exact_cases, expect_refusal, paris, paris_annotation, paris_heading,
-  too_large, with_tool,
+  too_large, with_tool, zone_31,
 }
 
 with scenarios
@@ -166,6 +166,16 @@ test "what can't be a covariance is refused" {
   })
 }
 
+test "a covariance that's only nearly symmetric is refused" {
+  with_tool(
+    () => expect_refusal(
+      "52 5 --covariance 4e-14 1e-14 1.0000001e-14 9e-14 --unit degrees {zone_31} --no-copy",
+      1,
+      "the covariance isn't symmetric: its second and third entries differ",
+    )
+  )
+}
+
 test "a fault in the covariance is refused even if it's too small for a float to show" {
   (covariance, fault) = each(
     ("-1e-999 0 0 1", "has a negative variance"),
@@ -207,6 +217,16 @@ test "symmetry and signs are judged on the entries as they're typed, however lon
       expect result.stdout.is_empty() == is_refused
     }
   })
+}
+
+test "a fix on the equator that's just over 60 degrees from the central meridian is refused" {
+  with_tool(
+    () => expect_refusal(
+      "0 63.5 --covariance 4e-14 0 0 9e-14 --unit degrees {zone_31} --no-copy",
+      1,
+      "the fix is more than 60 degrees of arc from the central meridian",
+    )
+  )
 }
 
 test "an answer that would be wrong or infinite is refused" {

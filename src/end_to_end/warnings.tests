@@ -188,6 +188,18 @@ test "a file may get all three warnings, and still gets them if the copy fails" 
   })
 }
 
+test "blanks in the header and above it leave a warning's title and line as they should be" {
+  file = "\t\u{a0}\n\t\"name\"\u{a0},latitude,longitude,sigma_north,sigma_east,Code\n"
+    + "A,52,5,0.02,0.01,nail\nB,52,-175,0.02,0.01,peg\n"
+  stdout = table_heading
+    + "A,637294.3659,5762926.8129,0.0200,0.0100,178.42,\n"
+    + "B,362705.6341,14233003.0731,0.0200,0.0100,178.42,\n"
+  stderr = no_correlation_warning(`"Code"`) + unit_warning + far_side_warning("line 4: ")
+  with_tool(() => {
+    expect run_job(file, "--unit radians {zone_31} --no-copy") == CommandResult { stdout, stderr }
+  })
+}
+
 test "a huge ellipse is printed with no warning" {
   arguments = "52 5 --covariance 1e4 0 0 1e4 {zone_31}"
   with_tool(() => {
