@@ -1,14 +1,8 @@
 #!/bin/sh
-# Runs a job of 100,000 points through the built program, $PROGRAM, with stand-ins for the clipboard
-# programs as in run.sh.
+# Runs a job of 100,000 points through the built program, $PROGRAM, in an empty folder.
 set -eu
-
-mkdir stand-ins
-for name in pbcopy wl-copy xclip xsel; do
-  printf '#!/bin/sh\ncat >> "%s/clipboard"\n' "$PWD" > "stand-ins/$name"
-  chmod +x "stand-ins/$name"
-done
-export PATH="$PWD/stand-ins:$PATH" DISPLAY=:0 LC_ALL=C
+. "$(dirname "$0")/clipboard_stand_ins.sh"
+export LC_ALL=C
 
 # Runs the job in the file that follows the expected exit code, with any flag after that.
 expect_exit() {

@@ -1,14 +1,7 @@
 #!/bin/sh
-# Runs the built program, $PROGRAM, in an empty folder. Stand-ins take the place of the clipboard
-# programs, so that the real clipboard isn't touched.
+# Runs a single fix through the built program, $PROGRAM, in an empty folder.
 set -eu
-
-mkdir stand-ins
-for name in pbcopy wl-copy xclip xsel; do
-  printf '#!/bin/sh\ncat > "%s/clipboard"\n' "$PWD" > "stand-ins/$name"
-  chmod +x "stand-ins/$name"
-done
-export PATH="$PWD/stand-ins:$PATH" DISPLAY=:0
+. "$(dirname "$0")/clipboard_stand_ins.sh"
 
 # Gives a fix in Paris the covariance that follows the expected exit code.
 expect_exit() {
