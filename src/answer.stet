@@ -21,7 +21,7 @@ pub fn Answer.new(grid: Projection, fix: Fix, covariance: Covariance) -> Answer 
 
   projected = grid.project(fix) catch TooFarFromMeridian(_) { fail NoAnswer.too_far }
   jacobian = match covariance.measure {
-    :angle => projected.jacobian
+    :angle => projected.jacobian_per_radian
     :length => projected.jacobian_per_metre
   }
 

@@ -77,18 +77,18 @@ pub table Invalid       | message: LogLine {
   correlation_too_large | "the correlation is beyond 1.00001 or -1.00001"
 }
 
-// A singular covariance has a correlation of exactly 1 or -1, even if that's because a variance is
-// zero and any correlation would describe it.
+// The sigmas are in the measure's radians or metres. A singular covariance has a correlation of
+// exactly 1 or -1, even if that's because a variance is zero and any correlation would describe it.
 pub type Covariance {
   pub readonly measure: Measure,
-  pub readonly latitude_sigma: F64,
-  pub readonly longitude_sigma: F64,
+  pub readonly north_sigma: F64,
+  pub readonly east_sigma: F64,
   pub readonly correlation: F64,
 }
   claim -1.0 <= @correlation <= 1.0
 
 pub spec fn Covariance.is_moderate(self) -> Bool {
-  @latitude_sigma.abs() <= 1.1e5 and @longitude_sigma.abs() <= 1.1e5
+  @north_sigma.abs() <= 1.1e5 and @east_sigma.abs() <= 1.1e5
 }
 
 // Rounding a flat covariance to six digits can move its correlation this far, either way.
@@ -120,8 +120,8 @@ pub fn Covariance.new(matrix: Matrix, unit: Unit) -> Covariance {
   if matrix.lat_lat.is_negative or matrix.lon_lon.is_negative { fail Invalid.negative_variance }
   Covariance {
     measure: unit.measure,
-    latitude_sigma: matrix.lat_lat.root() * unit.size,
-    longitude_sigma: matrix.lon_lon.root() * unit.size,
+    north_sigma: matrix.lat_lat.root() * unit.size,
+    east_sigma: matrix.lon_lon.root() * unit.size,
     correlation: correlation_of(matrix) else fail Invalid.indefinite,
   }
 }
@@ -150,8 +150,8 @@ pub fn Covariance.of_sigmas(sigmas: Sigmas) -> Covariance {
   claim if not sigmas.must_be_refused() and sigmas.typed_correlation().abs() < 1.00001 { succeeds }
   claim if succeeds {
     result.measure == :length
-      and result.latitude_sigma == sigmas.north.magnitude
-      and result.longitude_sigma == sigmas.east.magnitude
+      and result.north_sigma == sigmas.north.magnitude
+      and result.east_sigma == sigmas.east.magnitude
   }
 
   claim if succeeds {
@@ -173,8 +173,8 @@ pub fn Covariance.of_sigmas(sigmas: Sigmas) -> Covariance {
 
   Covariance {
     measure: :length,
-    latitude_sigma: sigmas.north.magnitude,
-    longitude_sigma: sigmas.east.magnitude,
+    north_sigma: sigmas.north.magnitude,
+    east_sigma: sigmas.east.magnitude,
     correlation: if sigmas.north.is_zero() or sigmas.east.is_zero() { 1.0 } else { correlation },
   }
 }
@@ -194,7 +194,7 @@ fn correlation_of(matrix: Matrix) -> F64? {
 
   if matrix.lat_lon.is_zero() { return 0.0 }
 
-  // Measuring the latitude or the longitude in a smaller unit doesn't change the correlation.
+  // Measuring either direction in a smaller unit doesn't change the correlation.
   (lat_shift, lon_shift) = (matrix.lat_lat.root_shift(), matrix.lon_lon.root_shift())
   lat_lat = matrix.lat_lat.shifted(2 * lat_shift)
   lat_lon = matrix.lat_lon.shifted(lat_shift + lon_shift)

@@ -6,13 +6,13 @@ fn symmetric(lat_lat: F64, lat_lon: F64, lon_lon: F64) -> Covariance {
 
 test "a covariance is two standard deviations and a correlation" {
   expect symmetric(4.0, -3.0, 9.0)
-    == Covariance { measure: :angle, latitude_sigma: 2.0, longitude_sigma: 3.0, correlation: -0.5 }
+    == Covariance { measure: :angle, north_sigma: 2.0, east_sigma: 3.0, correlation: -0.5 }
 }
 
 test "a degree is 3,600 arcseconds" {
   matrix = matrix_of(1.0, 0.0, 0.0, 3600.0 * 3600.0)
-  expect Covariance(matrix, :degrees).latitude_sigma.is_near(0.017453292519943295, 1e-17)
-  expect Covariance(matrix, :arcseconds).longitude_sigma.is_near(0.017453292519943295, 1e-17)
+  expect Covariance(matrix, :degrees).north_sigma.is_near(0.017453292519943295, 1e-17)
+  expect Covariance(matrix, :arcseconds).east_sigma.is_near(0.017453292519943295, 1e-17)
 }
 
 test "the smallest asymmetry is refused" {
@@ -68,13 +68,13 @@ test "the correlation doesn't depend on how large the variances are" (
   lat_exponent: HalfExponent,
   lon_exponent: HalfExponent,
 ) {
-  latitude_sigma = 2.0.powi(lat_exponent)
-  longitude_sigma = 2.0.powi(lon_exponent)
-  (lat_lat, lon_lon) = (latitude_sigma * latitude_sigma, longitude_sigma * longitude_sigma)
-  flat_entry = latitude_sigma * longitude_sigma
+  north_sigma = 2.0.powi(lat_exponent)
+  east_sigma = 2.0.powi(lon_exponent)
+  (lat_lat, lon_lon) = (north_sigma * north_sigma, east_sigma * east_sigma)
+  flat_entry = north_sigma * east_sigma
   for (given, correlation) in [(0.3, 0.3), (-0.999, -0.999), (1.0, 1.0), (-1.000009, -1.0)] {
     expect symmetric(lat_lat, given * flat_entry, lon_lon)
-      == Covariance { measure: :angle, latitude_sigma, longitude_sigma, correlation }
+      == Covariance { measure: :angle, north_sigma, east_sigma, correlation }
   }
 
   expect symmetric(lat_lat, 1.000011 * flat_entry, lon_lon) fails :indefinite

@@ -144,10 +144,10 @@ spec fn is_sized_in_metres(covariance: Covariance, jacobian: Jacobian) -> Bool {
 }
 
 spec fn is_within(covariance: Covariance, sigma: F64, jacobian: Jacobian, rate: F64) -> Bool {
-  covariance.latitude_sigma.abs() <= sigma
-    and covariance.longitude_sigma.abs() <= sigma
-    and jacobian.per_latitude.is_within(rate)
-    and jacobian.per_longitude.is_within(rate)
+  covariance.north_sigma.abs() <= sigma
+    and covariance.east_sigma.abs() <= sigma
+    and jacobian.northward.is_within(rate)
+    and jacobian.eastward.is_within(rate)
 }
 
 // The squares of the semi-axes are the eigenvalues of the projected covariance, J C Jᵀ. So they add
@@ -162,13 +162,13 @@ spec fn projected_determinant_root(covariance: Covariance, jacobian: Jacobian) -
   (a * d - b * c).abs() * ((1.0 - covariance.correlation) * (1.0 + covariance.correlation)).sqrt()
 }
 
-// How far east and north a sigma of latitude moves the fix, and then a sigma of longitude.
+// How far east and north on the grid the north sigma moves the fix, and then the east sigma.
 spec fn sigma_steps(covariance: Covariance, jacobian: Jacobian) -> (F64, F64, F64, F64) {
   (
-    jacobian.per_latitude.east * covariance.latitude_sigma,
-    jacobian.per_latitude.north * covariance.latitude_sigma,
-    jacobian.per_longitude.east * covariance.longitude_sigma,
-    jacobian.per_longitude.north * covariance.longitude_sigma,
+    jacobian.northward.east * covariance.north_sigma,
+    jacobian.northward.north * covariance.north_sigma,
+    jacobian.eastward.east * covariance.east_sigma,
+    jacobian.eastward.north * covariance.east_sigma,
   )
 }
 
@@ -207,8 +207,8 @@ fn principal_axes(covariance: Covariance, jacobian: Jacobian) -> Axes {
 
   correlation = covariance.correlation
   independent = ((1.0 - correlation) * (1.0 + correlation)).sqrt()
-  first = jacobian.apply(covariance.latitude_sigma, covariance.longitude_sigma * correlation)
-  second = jacobian.apply(0.0, covariance.longitude_sigma * independent)
+  first = jacobian.apply(covariance.north_sigma, covariance.east_sigma * correlation)
+  second = jacobian.apply(0.0, covariance.east_sigma * independent)
 
   clockwise = GridVector { east: first.east - second.north, north: first.north + second.east }
   counterclockwise = GridVector {

@@ -2,8 +2,8 @@ import ./matrices { matrix_of }
 
 // A radian of latitude is a metre north, and a radian of longitude is a metre east.
 const identity = Jacobian {
-  per_latitude: GridVector { east: 0.0, north: 1.0 },
-  per_longitude: GridVector { east: 1.0, north: 0.0 },
+  northward: GridVector { east: 0.0, north: 1.0 },
+  eastward: GridVector { east: 1.0, north: 0.0 },
 }
 
 fn ellipse_of(lat_lat: F64, lat_lon: F64, lon_lon: F64, jacobian: Jacobian = identity) -> Ellipse {
@@ -105,8 +105,8 @@ test "no size of covariance or Jacobian gives a direction that's a NaN" {
     for along in rates {
       for across in rates {
         jacobian = Jacobian {
-          per_latitude: GridVector { east: across, north: along },
-          per_longitude: GridVector { east: along, north: -across },
+          northward: GridVector { east: across, north: along },
+          eastward: GridVector { east: along, north: -across },
         }
 
         ellipse = ellipse_of(lat_lat, lat_lon, lon_lon, jacobian) catch TooLarge(_) {
@@ -131,8 +131,8 @@ test "the ellipse describes the projected covariance" (factor: [Small; 4], stret
   given = [[a * a + b * b, a * c + b * d], [a * c + b * d, c * c + d * d]]
   rows = [[north_lat, north_lon], [east_lat, east_lon]]
   ellipse = ellipse_of(given[0][0], given[0][1], given[1][1], Jacobian {
-    per_latitude: GridVector { east: east_lat, north: north_lat },
-    per_longitude: GridVector { east: east_lon, north: north_lon },
+    northward: GridVector { east: east_lat, north: north_lat },
+    eastward: GridVector { east: east_lon, north: north_lon },
   })
 
   expect (ellipse.flatness == :flat) == (a * d == b * c)

@@ -29,28 +29,35 @@ pub spec fn GridVector.is_within(self, limit: F64) -> Bool {
   @east.abs() <= limit and @north.abs() <= limit
 }
 
-// How far a point moves on the grid for each radian of latitude, and of longitude, or else for each
-// metre along true north, and along true east.
-pub data Jacobian { per_latitude: GridVector, per_longitude: GridVector }
+// How far a point moves on the grid for a step toward true north, and for one toward true east. A
+// step is either a radian of latitude or longitude, or a metre.
+pub data Jacobian { northward: GridVector, eastward: GridVector }
 
 // At a scale of 1, a radian is less than 2e7 m anywhere on the grid.
 pub spec fn Jacobian.is_moderate(self) -> Bool {
-  @per_latitude.is_within(1e9) and @per_longitude.is_within(1e9)
+  @northward.is_within(1e9) and @eastward.is_within(1e9)
 }
 
-// Returns the step on the grid for a small step in latitude and longitude, in the Jacobian's unit.
-pub fn Jacobian.apply(self, latitude: F64, longitude: F64) -> GridVector {
+// Returns the step on the grid for a small step north and east, in the Jacobian's unit.
+pub fn Jacobian.apply(self, north: F64, east: F64) -> GridVector {
   GridVector {
-    east: @per_latitude.east * latitude + @per_longitude.east * longitude,
-    north: @per_latitude.north * latitude + @per_longitude.north * longitude,
+    east: @northward.east * north + @eastward.east * east,
+    north: @northward.north * north + @eastward.north * east,
   }
 }
 
-pub data ProjectedFix { position: GridVector, jacobian: Jacobian, jacobian_per_metre: Jacobian }
+pub data ProjectedFix {
+  position: GridVector,
+  jacobian_per_radian: Jacobian,
+  jacobian_per_metre: Jacobian,
+}
+
 pub data TooFarFromMeridian {}
 
 pub spec fn ProjectedFix.is_moderate(self) -> Bool {
-  @position.is_within(9e14) and @jacobian.is_moderate() and @jacobian_per_metre.is_moderate()
+  @position.is_within(9e14)
+    and @jacobian_per_radian.is_moderate()
+    and @jacobian_per_metre.is_moderate()
 }
 
 // Within this many degrees of arc from the central meridian, the series is good to 0.02 mm. Farther
@@ -135,8 +142,8 @@ fn per_metre(per_latitude: GridVector, latitude: F64) -> Jacobian {
   radius = meridian_radius(latitude)
   (east, north) = (per_latitude.east / radius, per_latitude.north / radius)
   Jacobian {
-    per_latitude: GridVector { east, north },
-    per_longitude: GridVector { east: north, north: -east },
+    northward: GridVector { east, north },
+    eastward: GridVector { east: north, north: -east },
   }
 }
 
@@ -180,7 +187,7 @@ pub fn Projection.project(self, fix: Fix) -> ProjectedFix {
 
   ProjectedFix {
     position: GridVector { east: east.v + @false_easting, north: north.v + @false_northing },
-    jacobian: Jacobian { per_latitude, per_longitude },
+    jacobian_per_radian: Jacobian { northward: per_latitude, eastward: per_longitude },
     jacobian_per_metre: per_metre(per_latitude, latitude.v),
   }
 }

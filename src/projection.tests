@@ -11,8 +11,8 @@ fn expect_exact(projection: Projection, fix: Fix, exact: Exact) {
   projected = projection.project(fix)
   expect projected.position.is_near(exact.position.0, exact.position.1, 2e-5)
   for (step, (east, north)) in [
-    (projected.jacobian.per_latitude, exact.per_latitude),
-    (projected.jacobian.per_longitude, exact.per_longitude),
+    (projected.jacobian_per_radian.northward, exact.per_latitude),
+    (projected.jacobian_per_radian.eastward, exact.per_longitude),
   ] {
     degree = 1.0.to_radians()
     expect step.is_near(east / degree, north / degree, 1e-3)
@@ -154,8 +154,8 @@ test "a pole is a quarter of a meridian away, and longitude doesn't move it" {
   sign = each(1.0, -1.0)
   pole = plain.project(Fix { latitude: sign * 90.0, longitude: 90.0 })
   expect pole.position.is_near(0.0, sign * 10_001_965.7293, 1e-4)
-  expect pole.jacobian.per_latitude.is_near(-sign * 6_399_593.6258, 0.0, 1e-4)
-  expect pole.jacobian.per_longitude.is_near(0.0, 0.0, 1e-6)
+  expect pole.jacobian_per_radian.northward.is_near(-sign * 6_399_593.6258, 0.0, 1e-4)
+  expect pole.jacobian_per_radian.eastward.is_near(0.0, 0.0, 1e-6)
 }
 
 test "a zone can span the 180th meridian" {
@@ -176,11 +176,8 @@ test "all over the globe, the Jacobian is the position's rate of change" {
       latitude = F64(latitude_degrees)
       longitude = F64(longitude_degrees)
       if latitude.abs() < 31.0 and 59.0 < longitude.abs() < 121.0 { continue }
-      jacobian = plain.project(Fix { latitude, longitude }).jacobian
-      for (rate, up, right) in [
-        (jacobian.per_latitude, step, 0.0),
-        (jacobian.per_longitude, 0.0, step),
-      ] {
+      jacobian = plain.project(Fix { latitude, longitude }).jacobian_per_radian
+      for (rate, up, right) in [(jacobian.northward, step, 0.0), (jacobian.eastward, 0.0, step)] {
         from = plain.project(Fix { latitude: latitude - up, longitude: longitude - right }).position
         to = plain.project(Fix { latitude: latitude + up, longitude: longitude + right }).position
         expect rate.is_near((to.east - from.east) / span, (to.north - from.north) / span, 0.01)

@@ -20,8 +20,8 @@ proof fn axes_multiply(covariance: Covariance, jacobian: Jacobian) {
 
   correlation = covariance.correlation
   independent = ((1.0 - correlation) * (1.0 + correlation)).sqrt()
-  first = jacobian.apply(covariance.latitude_sigma, covariance.longitude_sigma * correlation)
-  second = jacobian.apply(0.0, covariance.longitude_sigma * independent)
+  first = jacobian.apply(covariance.north_sigma, covariance.east_sigma * correlation)
+  second = jacobian.apply(0.0, covariance.east_sigma * independent)
   claim axes_product(first, second).is_near(projected_determinant_root(covariance, jacobian), 2e-9)
 
   if is_sized_in_radians(covariance, jacobian) {
@@ -45,9 +45,8 @@ proof fn product_is_area(first: GridVector, second: GridVector) {
 }
 
 spec fn keeps_area(covariance: Covariance, jacobian: Jacobian, independent: F64) -> Bool {
-  first =
-    jacobian.apply(covariance.latitude_sigma, covariance.longitude_sigma * covariance.correlation)
-  second = jacobian.apply(0.0, covariance.longitude_sigma * independent)
+  first = jacobian.apply(covariance.north_sigma, covariance.east_sigma * covariance.correlation)
+  second = jacobian.apply(0.0, covariance.east_sigma * independent)
   steps = sigma_steps(covariance, jacobian)
   first.is_within(401.0)
     and second.is_within(203.0)
@@ -74,8 +73,8 @@ proof fn errors_add_up(x: F64, y: F64, z: F64) {
 spec fn axes_squares(covariance: Covariance, jacobian: Jacobian) -> F64 {
   correlation = covariance.correlation
   independent = ((1.0 - correlation) * (1.0 + correlation)).sqrt()
-  first = jacobian.apply(covariance.latitude_sigma, covariance.longitude_sigma * correlation)
-  second = jacobian.apply(0.0, covariance.longitude_sigma * independent)
+  first = jacobian.apply(covariance.north_sigma, covariance.east_sigma * correlation)
+  second = jacobian.apply(0.0, covariance.east_sigma * independent)
   clockwise =
     GridVector { east: first.east - second.north, north: first.north + second.east }.length()
   counterclockwise =
