@@ -91,8 +91,9 @@ pub spec fn Covariance.is_moderate(self) -> Bool {
   @north_sigma.abs() <= 1.1e5 and @east_sigma.abs() <= 1.1e5
 }
 
-// Rounding a flat covariance to six digits can move its correlation this far, either way.
-pub const flat_tolerance = 1e-5
+// A correlation from 1 up to this is flat, since rounding a flat covariance to six digits can carry
+// it this far. One that's beyond it is refused.
+const max_correlation = Entry.read("1.00001") else panic("that's a number")
 
 // Reading a singular covariance's decimals as floats, and working out its correlation, can leave
 // that up to 3 epsilons short of 1.
@@ -143,8 +144,6 @@ spec fn Sigmas.typed_correlation(self) -> F64 {
   if typed.is_negative { -typed.magnitude } else { typed.magnitude }
 }
 
-const max_correlation = Entry.read("1.00001") else panic("that's a number")
-
 pub fn Covariance.of_sigmas(sigmas: Sigmas) -> Covariance {
   claim if sigmas.must_be_refused() { fails }
   claim if not sigmas.must_be_refused() and sigmas.typed_correlation().abs() < 1.00001 { succeeds }
@@ -167,8 +166,7 @@ pub fn Covariance.of_sigmas(sigmas: Sigmas) -> Covariance {
   var correlation = 0.0
   if sigmas.correlation is some(typed) {
     if typed.is_beyond(max_correlation) { fail Invalid.correlation_too_large }
-    strength = if typed.magnitude < 1.0 - float_tolerance { typed.magnitude } else { 1.0 }
-    correlation = if typed.is_negative { -strength } else { strength }
+    correlation = rounded_correlation(typed.magnitude, typed.is_negative)
   }
 
   Covariance {
@@ -208,9 +206,14 @@ fn correlation_of(matrix: Matrix) -> F64? {
   // Multiplying the variances could overflow or underflow, so this divides by each root in turn.
   strength = lat_lon / lat_lat.sqrt() / lon_lon.sqrt()
   proof flat_stays_flat(lat_lon, lat_lat.sqrt(), lon_lon.sqrt())
-  sign = if matrix.lat_lon.is_negative { -1.0 } else { 1.0 }
-  if strength.abs() < 1.0 - float_tolerance { return sign * strength }
-  if strength <= 1.0 + flat_tolerance + limit_tolerance { sign } else { none }
+  is_allowed = strength <= max_correlation.magnitude + limit_tolerance
+  if is_allowed { rounded_correlation(strength, matrix.lat_lon.is_negative) } else { none }
+}
+
+// Gives a correlation its sign, and makes it exactly 1 or -1 if it's that strong but for rounding.
+fn rounded_correlation(strength: F64, is_negative: Bool) -> F64 {
+  size = if strength.abs() < 1.0 - float_tolerance { strength } else { 1.0 }
+  if is_negative { -size } else { size }
 }
 
 // The result is at most 4 epsilons short of 1. The prover needs the limits written out.

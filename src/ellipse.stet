@@ -1,7 +1,7 @@
 // Carries a covariance through the projection's Jacobian, to an error ellipse on the grid.
 part proofs/ellipse
 
-import ./covariance { Covariance, flat_tolerance }
+import ./covariance { Covariance }
 import ./projection { GridVector, Jacobian }
 
 pub type Metres = Decimal(4)
@@ -31,6 +31,9 @@ pub type PlanEllipse {
   claim if @semi_minor == @semi_major { @orientation == 0 }
 
 pub data TooLarge {}
+
+// An ellipse is close to flat if its variance across is less than this much of its variance along.
+const nearly_flat_variance_ratio = 1e-5
 
 // In metres. Squaring a much shorter length underflows, so the ellipse's shape can't be told.
 const shortest_axis = 1e-150
@@ -242,7 +245,7 @@ fn to_plan_millimetres(length: F64) -> Int {
 fn Axes.is_nearly_flat(self) -> Bool {
   claim if 0.0 <= @semi_minor <= @semi_major <= 1e8 { tells_shape(self, result) }
 
-  @semi_minor < max(flat_tolerance.sqrt() * @semi_major, shortest_axis)
+  @semi_minor < max(nearly_flat_variance_ratio.sqrt() * @semi_major, shortest_axis)
 }
 
 proof fn rounding_keeps_order(shorter: F64, longer: F64) {
