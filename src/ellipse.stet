@@ -248,34 +248,6 @@ fn Axes.is_nearly_flat(self) -> Bool {
   @semi_minor < max(nearly_flat_variance_ratio.sqrt() * @semi_major, shortest_axis)
 }
 
-proof fn rounding_keeps_order(shorter: F64, longer: F64) {
-  claim if to_metres(longer) is not none { longer.is_finite() }
-  claim if 0.0 <= shorter <= longer
-      and to_metres(shorter) is some(a)
-      and to_metres(longer) is some(b) {
-    0 <= a <= b
-  }
-
-  prove if 0.0 <= shorter <= longer { 0.0 <= shorter * 1e4 <= longer * 1e4 }
-
-  whole_numbers_keep_order(shorter * 1e4, longer * 1e4)
-}
-
-proof fn plan_rounding_keeps_order(shorter: F64, longer: F64) {
-  require 0.0 <= shorter <= longer <= 1e15
-  claim 0 <= to_plan_millimetres(shorter) <= to_plan_millimetres(longer)
-
-  factor = sigmas_at_95_percent * 1e3
-  prove 0.0 <= shorter * factor <= longer * factor
-  whole_numbers_keep_order(shorter * factor, longer * factor)
-}
-
-proof fn whole_numbers_keep_order(x: F64, y: F64) {
-  claim if 0.0 <= x <= y and x.round().to_int() is some(a) and y.round().to_int() is some(b) {
-    0 <= a <= b
-  }
-}
-
 // Returns a number of steps. It rounds before it wraps, so that 179.999 degrees is 0 and not 180.
 fn to_orientation(direction: F64, steps_per_degree: u8) -> Int {
   steps = (direction.to_degrees() * F64(steps_per_degree)).round().to_int()

@@ -1,4 +1,4 @@
-// Lemmas on the product of an ellipse's semi-axes, and on the sum of their squares.
+// Lemmas on the product of an ellipse's semi-axes, on the sum of their squares, and on rounding.
 part of ellipse
 
 // The area of the parallelogram with these sides.
@@ -92,4 +92,32 @@ proof fn squares_add_up_in_radians(covariance: Covariance, jacobian: Jacobian) {
 proof fn squares_add_up_in_metres(covariance: Covariance, jacobian: Jacobian) {
   require is_sized_in_metres(covariance, jacobian)
   claim axes_squares(covariance, jacobian).is_near(projected_trace(covariance, jacobian), 2e-9)
+}
+
+proof fn rounding_keeps_order(shorter: F64, longer: F64) {
+  claim if to_metres(longer) is not none { longer.is_finite() }
+  claim if 0.0 <= shorter <= longer
+      and to_metres(shorter) is some(a)
+      and to_metres(longer) is some(b) {
+    0 <= a <= b
+  }
+
+  prove if 0.0 <= shorter <= longer { 0.0 <= shorter * 1e4 <= longer * 1e4 }
+
+  whole_numbers_keep_order(shorter * 1e4, longer * 1e4)
+}
+
+proof fn plan_rounding_keeps_order(shorter: F64, longer: F64) {
+  require 0.0 <= shorter <= longer <= 1e15
+  claim 0 <= to_plan_millimetres(shorter) <= to_plan_millimetres(longer)
+
+  factor = sigmas_at_95_percent * 1e3
+  prove 0.0 <= shorter * factor <= longer * factor
+  whole_numbers_keep_order(shorter * factor, longer * factor)
+}
+
+proof fn whole_numbers_keep_order(x: F64, y: F64) {
+  claim if 0.0 <= x <= y and x.round().to_int() is some(a) and y.round().to_int() is some(b) {
+    0 <= a <= b
+  }
 }
