@@ -6,29 +6,27 @@ import ./projection { GridVector, Jacobian }
 
 pub type Metres = Decimal(4)
 pub type Degrees = Decimal(2)
+pub type WholeDegrees = Decimal(0)
 pub type Flatness = not_flat | nearly_flat | flat
 
-// A standard ellipse, of one sigma. Its numbers are already rounded, so the rules below hold for
-// what's printed. The orientation is the major axis's, clockwise from grid north.
-pub type Ellipse {
-  pub readonly semi_major: Metres,
-  pub readonly semi_minor: Metres,
-  pub readonly orientation: Degrees,
-  pub readonly flatness: Flatness,
-  pub readonly plan: PlanEllipse,
+// An ellipse's three numbers. They're already rounded, so the rules below hold for what's printed.
+// The orientation is the major axis's, clockwise from grid north.
+pub type Rounded<Length: Number, Angle: Decimal> {
+  pub readonly semi_major: Length,
+  pub readonly semi_minor: Length,
+  pub readonly orientation: Angle,
 }
   claim 0 <= @semi_minor <= @semi_major
-  claim 0 <= @orientation < 180
-
-// The same ellipse as a plan states it: at 95%, in whole millimetres and whole degrees.
-pub type PlanEllipse {
-  pub readonly semi_major: Int,
-  pub readonly semi_minor: Int,
-  pub readonly orientation: Int,
-}
-  claim 0 <= @semi_minor <= @semi_major
-  claim 0 <= @orientation < 180
   claim if @semi_minor == @semi_major { @orientation == 0 }
+
+// The standard ellipse, of one sigma, and the same as a plan states it: at 95%, in millimetres.
+pub type Ellipse {
+  pub readonly one_sigma: Rounded<Metres, Degrees>,
+  pub readonly plan: Rounded<Int, WholeDegrees>,
+  pub readonly flatness: Flatness,
+}
+  claim 0 <= @one_sigma.orientation < 180
+  claim 0 <= @plan.orientation < 180
 
 pub data TooLarge {}
 
@@ -69,14 +67,14 @@ pub fn propagate(covariance: Covariance, jacobian: Jacobian) -> Ellipse {
   claim if is_moderate(covariance, jacobian) { succeeds }
   claim if succeeds { (result.flatness == :flat) == covariance.is_singular() }
   claim if succeeds and covariance.is_singular() {
-    result.semi_minor == 0 and result.plan.semi_minor == 0
+    result.one_sigma.semi_minor == 0 and result.plan.semi_minor == 0
   }
 
   // Rounding moves an axis by no more than half of its last digit.
   claim if succeeds and is_survey_sized(covariance, jacobian) {
     exact = principal_axes(covariance, jacobian)
-    is_rounded(result.semi_major, exact.semi_major)
-      and (covariance.is_singular() or is_rounded(result.semi_minor, exact.semi_minor))
+    is_rounded(result.one_sigma.semi_major, exact.semi_major)
+      and (covariance.is_singular() or is_rounded(result.one_sigma.semi_minor, exact.semi_minor))
   }
 
   // A plan's axes are within half a millimetre of the 95% ellipse's, so they're only rounded once.
@@ -99,8 +97,10 @@ pub fn propagate(covariance: Covariance, jacobian: Jacobian) -> Ellipse {
   semi_minor = to_metres(axes.semi_minor) else fail TooLarge {}
   proof rounding_keeps_order(axes.semi_minor, axes.semi_major)
 
-  // A circle has no major axis, and its direction would only be noise.
-  hundredths = if semi_minor == semi_major { 0 } else { to_orientation(axes.direction, 100) }
+  proof plan_rounding_keeps_order(axes.semi_minor, axes.semi_major)
+  plan_major = to_plan_millimetres(axes.semi_major)
+  plan_minor = to_plan_millimetres(axes.semi_minor)
+
   flatness: Flatness = if covariance.is_singular() {
     :flat
   } else if axes.is_nearly_flat() {
@@ -110,22 +110,27 @@ pub fn propagate(covariance: Covariance, jacobian: Jacobian) -> Ellipse {
   }
 
   Ellipse {
-    semi_major,
-    semi_minor: if flatness == :flat { 0 } else { semi_minor },
-    orientation: Degrees.units(hundredths),
+    one_sigma: Rounded(semi_major, semi_minor, axes.direction, flatness),
+    plan: Rounded(plan_major, plan_minor, axes.direction, flatness),
     flatness,
-    plan: axes.on_plan(flatness),
   }
 }
 
-fn Axes.on_plan(self, flatness: Flatness) -> PlanEllipse {
-  proved require 0.0 <= @semi_minor <= @semi_major <= 1e15
+// Takes axes that are already rounded. A flat ellipse loses its width first, so that whether it's a
+// circle is judged on the axes as they're printed.
+fn Rounded.new(
+  semi_major: Length,
+  width: Length,
+  direction: F64,
+  flatness: Flatness,
+) -> Rounded<Length, Angle> {
+  proved require 0 <= width <= semi_major
 
-  proof plan_rounding_keeps_order(@semi_minor, @semi_major)
-  semi_major = to_plan_millimetres(@semi_major)
-  semi_minor = if flatness == :flat { 0 } else { to_plan_millimetres(@semi_minor) }
-  orientation = if semi_minor == semi_major { 0 } else { to_orientation(@direction, 1) }
-  PlanEllipse { semi_major, semi_minor, orientation }
+  semi_minor: Length = if flatness == :flat { 0 } else { width }
+
+  // A circle has no major axis, and its direction would only be noise.
+  orientation: Angle = if semi_minor == semi_major { 0 } else { to_orientation<Angle>(direction) }
+  Rounded { semi_major, semi_minor, orientation }
 }
 
 // An ellipse before it's rounded. The direction is in radians, clockwise from grid north.
@@ -236,21 +241,24 @@ pub fn to_metres(length: F64) -> Metres? {
 
 // Takes an axis of one sigma, in metres.
 fn to_plan_millimetres(length: F64) -> Int {
+  proved require 0.0 <= length <= 1e15
+  claim never panics
   claim if length.abs() <= 1e8 { is_at_95_percent(result, length) }
 
   (length * (sigmas_at_95_percent * 1e3)).round().to_int()
     else panic("an axis that fits in tenths of a millimetre fits in millimetres at 95%")
 }
 
+// It rounds to the type's last place before it wraps, so that 179.999 degrees is 0 and not 180.
+fn to_orientation<Angle: Decimal>(direction: F64) -> Angle {
+  steps_per_degree = 10.pow(Angle.places)
+  steps = (direction.to_degrees() * F64(steps_per_degree)).round().to_int()
+    else panic("an ellipse with finite axes has a direction")
+  Angle.units(steps.floor_mod(180 * steps_per_degree))
+}
+
 fn Axes.is_nearly_flat(self) -> Bool {
   claim if 0.0 <= @semi_minor <= @semi_major <= 1e8 { tells_shape(self, result) }
 
   @semi_minor < max(nearly_flat_variance_ratio.sqrt() * @semi_major, shortest_axis)
-}
-
-// Returns a number of steps. It rounds before it wraps, so that 179.999 degrees is 0 and not 180.
-fn to_orientation(direction: F64, steps_per_degree: u8) -> Int {
-  steps = (direction.to_degrees() * F64(steps_per_degree)).round().to_int()
-    else panic("an ellipse with finite axes has a direction")
-  steps.floor_mod(180 * Int(steps_per_degree))
 }

@@ -13,7 +13,8 @@ fn ellipse_of(lat_lat: F64, lat_lon: F64, lon_lon: F64, jacobian: Jacobian = ide
 
 fn summary(lat_lat: F64, lat_lon: F64, lon_lon: F64) -> Text {
   ellipse = ellipse_of(lat_lat, lat_lon, lon_lon)
-  "{ellipse.semi_major} {ellipse.semi_minor} {ellipse.orientation} {ellipse.flatness.name}"
+  numbers = ellipse.one_sigma
+  "{numbers.semi_major} {numbers.semi_minor} {numbers.orientation} {ellipse.flatness.name}"
 }
 
 test "the orientation is clockwise from north" {
@@ -115,7 +116,7 @@ test "no size of covariance or Jacobian gives a direction that's a NaN" {
           continue
         }
 
-        expect along.is_finite() and across.is_finite() and 0 <= ellipse.orientation < 180
+        expect along.is_finite() and across.is_finite() and 0 <= ellipse.one_sigma.orientation < 180
       }
     }
   }
@@ -137,9 +138,9 @@ test "the ellipse describes the projected covariance" (factor: [Small; 4], stret
 
   expect (ellipse.flatness == :flat) == (a * d == b * c)
 
-  major = F64(ellipse.semi_major)
-  minor = F64(ellipse.semi_minor)
-  angle = F64(ellipse.orientation).to_radians()
+  major = F64(ellipse.one_sigma.semi_major)
+  minor = F64(ellipse.one_sigma.semi_minor)
+  angle = F64(ellipse.one_sigma.orientation).to_radians()
   along = [major * angle.cos(), major * angle.sin()]
   across = [-minor * angle.sin(), minor * angle.cos()]
 

@@ -14,7 +14,7 @@ test "points keep their order, and names may repeat" {
     :degrees,
     zone_31_grid,
   ).points
-  expect points.map(point => "{point.name} {point.answer.ellipse.semi_major}")
+  expect points.map(point => "{point.name} {point.answer.ellipse.one_sigma.semi_major}")
     == ["B 2.9995", "A 0.9996", "B 2.9995"]
 }
 

@@ -117,9 +117,9 @@ fn table_row(point: Point, style: Style) -> Text {
 }
 
 fn ellipse_cells(ellipse: Ellipse, style: Style) -> (Text, Text, Text) {
-  plan = ellipse.plan
+  (one_sigma, plan) = (ellipse.one_sigma, ellipse.plan)
   match style {
-    :one_sigma => ("{ellipse.semi_major}", "{ellipse.semi_minor}", "{ellipse.orientation}")
+    :one_sigma => ("{one_sigma.semi_major}", "{one_sigma.semi_minor}", "{one_sigma.orientation}")
     :plan => ("{plan.semi_major}", "{plan.semi_minor}", "{plan.orientation}")
   }
 }

@@ -126,7 +126,9 @@ claim before io.write_stdout(_) {
     if options.typed_matrix() is some(matrix) {
       last propagate returned ellipse
         and if matrix.is_flat() {
-          ellipse.flatness == :flat and ellipse.semi_minor == 0 and ellipse.plan.semi_minor == 0
+          ellipse.flatness == :flat
+            and ellipse.one_sigma.semi_minor == 0
+            and ellipse.plan.semi_minor == 0
         } else {
           ellipse.flatness != :flat or not matrix.is_short_of_flat()
         }

@@ -5,7 +5,7 @@ fn point_of(titles: Str, row: Str, unit: Unit = :degrees) -> Point {
 }
 
 fn Point.summary(self) -> Text {
-  ellipse = @answer.ellipse
+  ellipse = @answer.ellipse.one_sigma
   "{@name} {@answer.easting} {ellipse.semi_major} {ellipse.semi_minor} {ellipse.orientation}"
 }
 

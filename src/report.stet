@@ -43,10 +43,10 @@ pub fn read_back(pasted: Str) -> Reading? {
 
 // What an ellipse's line has to say.
 pub spec fn reading_of(ellipse: Ellipse, style: Style) -> Reading {
-  plan = ellipse.plan
+  (one_sigma, plan) = (ellipse.one_sigma, ellipse.plan)
   match style {
-    :one_sigma => :one_sigma(ellipse.semi_major, ellipse.semi_minor, ellipse.orientation)
-    :plan => :at_95_percent(plan.semi_major, plan.semi_minor, plan.orientation)
+    :one_sigma => :one_sigma(one_sigma.semi_major, one_sigma.semi_minor, one_sigma.orientation)
+    :plan => :at_95_percent(plan.semi_major, plan.semi_minor, plan.orientation.units)
   }
 }
 
@@ -81,12 +81,12 @@ pub spec fn are_numbers_of(
   style: Style,
 ) -> Bool {
   match style {
-    :one_sigma => is_length(major, ellipse.semi_major)
-      and is_length(minor, ellipse.semi_minor)
-      and is_angle(angle, ellipse.orientation)
+    :one_sigma => is_length(major, ellipse.one_sigma.semi_major)
+      and is_length(minor, ellipse.one_sigma.semi_minor)
+      and is_angle(angle, ellipse.one_sigma.orientation)
     :plan => parsed_int(major) == ellipse.plan.semi_major
       and parsed_int(minor) == ellipse.plan.semi_minor
-      and parsed_int(angle) == ellipse.plan.orientation
+      and parsed_int(angle) == ellipse.plan.orientation.units
   }
 }
 
@@ -152,20 +152,21 @@ pub fn annotation(ellipse: Ellipse, style: Style) -> Text {
 
   match style {
     :one_sigma => {
+      one_sigma = ellipse.one_sigma
       proof annotation_words(
-        fixed_point_text(ellipse.semi_major.units, 4),
-        fixed_point_text(ellipse.semi_minor.units, 4),
-        fixed_point_text(ellipse.orientation.units, 2),
+        fixed_point_text(one_sigma.semi_major.units, 4),
+        fixed_point_text(one_sigma.semi_minor.units, 4),
+        fixed_point_text(one_sigma.orientation.units, 2),
       )
-      "semi-major {ellipse.semi_major} m, semi-minor {ellipse.semi_minor} m, "
-        + "orientation {ellipse.orientation} deg"
+      "semi-major {one_sigma.semi_major} m, semi-minor {one_sigma.semi_minor} m, "
+        + "orientation {one_sigma.orientation} deg"
     }
     :plan => {
       plan = ellipse.plan
       proof plan_annotation_words(
         signed_decimal(plan.semi_major),
         signed_decimal(plan.semi_minor),
-        signed_decimal(plan.orientation),
+        fixed_point_text(plan.orientation.units, 0),
       )
       "semi-major {plan.semi_major} mm, semi-minor {plan.semi_minor} mm, "
         + "orientation {plan.orientation} deg (95%)"
