@@ -1,20 +1,15 @@
 // Works out every point of a file, or finds all that's wrong with it.
-import csv
 import ./answer { NoAnswer }
 import ./covariance { Invalid, Unit, default_unit }
 import ./header { BadHeader, Header, HeaderFault }
 import ./point { BadCells, Point }
 import ./projection { Projection }
-import ./sheet { Row, may_have_swallowed_rows }
+import ./sheet { Row, Unusable, may_have_swallowed_rows }
 import ./warning { Warning }
 
 pub data Job { points: List<Point>, warnings: List<Warning> }
 
-pub type RowFault =
-  | unreadable(csv.ErrorKind)
-  | cells(BadCells)
-  | covariance(Invalid)
-  | no_answer(NoAnswer)
+pub type RowFault = unusable(Unusable) | cells(BadCells) | covariance(Invalid) | no_answer(NoAnswer)
 
 pub data BadRow { line: Int, fault: RowFault }
 pub type Refusal = no_points | bad_header(List<HeaderFault>) | bad_rows(List<BadRow>)
@@ -100,15 +95,11 @@ fn header_of(row: Row) -> Header {
       and result.titles == cells.map(cell => cell.lower_ascii())
   }
 
-  fault: RowFault = match row.content {
-    :unreadable(kind) => :unreadable(kind)
-    :cells(cells) if may_have_swallowed_rows(cells, cells.size) => :cells(:swallowed_rows)
-    :cells(cells) => return Header(cells) catch BadHeader(bad) {
-      fail Refusal.bad_header(bad.faults)
-    }
+  cells = row.usable_cells(none) catch reason {
+    fail Refusal.bad_rows([BadRow { line: row.line, fault: :unusable(reason) }])
   }
 
-  fail Refusal.bad_rows([BadRow { line: row.line, fault }])
+  Header(cells) catch BadHeader(bad) { fail Refusal.bad_header(bad.faults) }
 }
 
 spec fn bad_lines(header: Header, rows: [Row], unit: Unit, grid: Projection) -> [Int] {
@@ -142,22 +133,22 @@ fn work_out_rows(header: Header, rows: [Row], unit: Unit, grid: Projection) -> L
 type Outcome = good(Point) | bad(RowFault)
 
 fn outcome(header: Header, row: Row, unit: Unit, grid: Projection) -> Outcome {
-  claim if row.content is :cells(cells) and Point(header, cells, unit, grid) returns point {
+  claim if row.content is :cells(cells)
+      and not may_have_swallowed_rows(cells, header.titles.size)
+      and Point(header, cells, unit, grid) returns point {
     result == :good(point)
   } else {
     result is :bad(_)
   }
 
-  match row.content {
-    :unreadable(kind) => :bad(:unreadable(kind))
-    :cells(cells) => :good(Point(header, cells, unit, grid) catch e {
-      return :bad(match e {
-        BadCells(reason) => :cells(reason)
-        Invalid(reason) => :covariance(reason)
-        NoAnswer(reason) => :no_answer(reason)
-      })
+  :good(Point(header, row.usable_cells(header.titles.size), unit, grid) catch e {
+    return :bad(match e {
+      Unusable(reason) => :unusable(reason)
+      BadCells(reason) => :cells(reason)
+      Invalid(reason) => :covariance(reason)
+      NoAnswer(reason) => :no_answer(reason)
     })
-  }
+  })
 }
 
 pub fn Refusal.messages(self) -> List<LogLine> {
@@ -170,7 +161,7 @@ pub fn Refusal.messages(self) -> List<LogLine> {
 
 fn BadRow.message(self) -> LogLine {
   reason: LogLine = match @fault {
-    :unreadable(kind) => "{kind.message()}"
+    :unusable(why) => why.message()
     :cells(bad) => bad.message()
     :covariance(invalid) => invalid.message
     :no_answer(why) => why.message

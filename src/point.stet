@@ -5,13 +5,11 @@ import ./covariance { Covariance, Matrix, Sigmas, Unit }
 import ./entry { Entry }
 import ./header { Column, Header }
 import ./projection { Fix, Latitude, Longitude, Projection }
-import ./sheet { may_have_swallowed_rows }
 
 pub type Name = Text where not it.is_empty() and not it.has_controls()
 pub data Point { name: Name, answer: Answer }
 
 pub type BadCells =
-  | swallowed_rows
   | wrong_count(found: Int, expected: Int)
   | empty_name
   | control_in_name
@@ -21,7 +19,6 @@ pub type BadCells =
 
 pub fn BadCells.message(self) -> LogLine {
   match self {
-    :swallowed_rows => "a quote may have swallowed the rows below: a cell holds a line break and enough commas for a whole row"
     :wrong_count(found, expected) =>
       "the number of cells is {found}, but the header's is {expected}"
     :empty_name => "the name is empty"
@@ -74,8 +71,6 @@ pub fn Point.new(header: Header, cells: [Text], unit: Unit, grid: Projection) ->
     cells.size == header.titles.size and typed(header, cells, "name") == result.name
   }
 
-  claim if may_have_swallowed_rows(cells, header.titles.size) { fails BadCells.swallowed_rows }
-
   // The answer is the one that a single run gets from this row's numbers.
   claim if succeeds {
     typed(header, cells, "latitude")?.to_float() is some(north)
@@ -86,7 +81,6 @@ pub fn Point.new(header: Header, cells: [Text], unit: Unit, grid: Projection) ->
       and result.answer == Answer(grid, Fix { latitude, longitude }, covariance)
   }
 
-  if may_have_swallowed_rows(cells, header.titles.size) { fail BadCells.swallowed_rows }
   if cells.size != header.titles.size { fail BadCells.wrong_count(cells.size, header.titles.size) }
 
   text = needed_cell(header, cells, :name)

@@ -5,7 +5,11 @@ import csv
 pub data Row { line: Int, content: Content }
 pub type Content = cells(List<Text>) | unreadable(csv.ErrorKind)
 
-// Leaves out the rows that are empty, and the spaces around each value.
+// Why a row's cells can't be used, whether it's the header or a point.
+pub type Unusable = unreadable(csv.ErrorKind) | swallowed_rows
+
+// Leaves out the rows that are empty, and the spaces around each value. The first row that's left
+// is taken to be the header, so in it and above it a few other blanks count as spaces too.
 pub fn rows(file: [u8]) -> List<Row> {
   var found = List<Row>()
   var reader = csv.line_reader_with(csv.Options {
@@ -45,8 +49,39 @@ fn with_plain_spaces(line: [u8]) -> List<u8> {
   line.replace("\t", " ").replace("\u{a0}", " ").replace("\u{feff}", " ")
 }
 
+// `header_size` is how many cells the header has, or none if this row is the header.
+pub fn Row.usable_cells(self, header_size: Size?) -> [Text] {
+  claim if @content is :cells(cells) {
+    if may_have_swallowed_rows(cells, header_size else cells.size) {
+      fails Unusable.swallowed_rows
+    } else {
+      succeeds and result == cells
+    }
+  } else {
+    fails
+  }
+
+  match @content {
+    :unreadable(kind) => fail Unusable.unreadable(kind)
+    :cells(cells) => {
+      if may_have_swallowed_rows(cells, header_size else cells.size) {
+        fail Unusable.swallowed_rows
+      }
+
+      cells
+    }
+  }
+}
+
 // A ditto mark opens a quoted cell, and the next one in its column closes it. That cell holds the
 // end of one row and the start of another, which between them have a whole row's commas.
 pub fn may_have_swallowed_rows(cells: [Text], column_count: Size) -> Bool {
   cells.any(cell => (cell.has('\n') or cell.has('\r')) and cell.count(",") >= column_count - 1)
+}
+
+pub fn Unusable.message(self) -> LogLine {
+  match self {
+    :unreadable(kind) => "{kind.message()}"
+    :swallowed_rows => "a quote may have swallowed the rows below: a cell holds a line break and enough commas for a whole row"
+  }
 }
