@@ -78,6 +78,8 @@ fn is_ignored_title(cell: Str) -> Bool {
   not cell.is_empty() and Column.from_name(cell.lower_ascii()) is none
 }
 
+pub fn Header.has(self, column: Column) -> Bool { @titles.has(column.name) }
+
 // Returns none if the file has no such column.
 pub fn Header.cell(self, cells: [Text], column: Column) -> Str? {
   require cells.size == @titles.size

@@ -1,13 +1,17 @@
 // Works out every point of a file, or finds all that's wrong with it.
 import ./answer { NoAnswer }
-import ./covariance { Invalid, Unit, default_unit }
+import ./covariance { Invalid, Unit }
 import ./header { BadHeader, Header, HeaderFault }
 import ./point { BadCells, Point }
 import ./projection { Projection }
 import ./sheet { Row, Unusable, may_have_swallowed_rows }
-import ./warning { Warning }
 
-pub data Job { points: List<Point>, warnings: List<Warning> }
+pub type Job {
+  pub readonly header: Header,
+  pub readonly points: List<Point>,
+  pub readonly lines: List<Int>,  // The line on which each point's row starts.
+}
+  claim @lines.size == @points.size
 
 pub type RowFault = unusable(Unusable) | cells(BadCells) | covariance(Invalid) | no_answer(NoAnswer)
 
@@ -27,64 +31,29 @@ spec fn are_points_of(
   }
 }
 
-// Whether the job has each warning once if its rule calls for it, and otherwise not at all.
-spec fn Job.has_due_warnings(self, header: Header, rows: [Row], given_unit: Unit?) -> Bool {
-  has_sigmas = header.titles.has("sigma_north")
-  may_be_misnamed =
-    has_sigmas and not header.titles.has("correlation") and header.ignored_titles.size > 0
-  is_unit_ignored = has_sigmas and given_unit is some(:degrees | :arcseconds | :radians)
-  far_row = @points.find_where(point => point.answer.is_far_side)
-  @warnings.size == [may_be_misnamed, is_unit_ignored, far_row is not none].count(is_due => is_due)
-    and (not may_be_misnamed or @warnings.has(:no_correlation(header.ignored_titles)))
-    and (not is_unit_ignored or @warnings.has(:unit_ignored))
-    and if far_row is some(at) { at < rows.size and @warnings.has(:far_side(rows[at].line)) }
-}
+pub fn Job.new(file: [u8], unit: Unit, grid: Projection) -> Job {
+  claim if succeeds {
+    rows = sheet.rows(file)
+    rows.size > 1 and are_points_of(result.points, header_of(rows[0]), rows[1..], unit, grid)
+  }
 
-pub fn Job.new(file: [u8], given_unit: Unit?, grid: Projection) -> Job {
   claim if succeeds {
     rows = sheet.rows(file)
     rows.size > 1
-      and are_points_of(
-        result.points,
-        header_of(rows[0]),
-        rows[1..],
-        given_unit else default_unit,
-        grid,
-      )
-  }
-
-  claim if succeeds {
-    rows = sheet.rows(file)
-    rows.size > 1 and result.has_due_warnings(header_of(rows[0]), rows[1..], given_unit)
+      and result.header == header_of(rows[0])
+      and result.lines == rows[1..].map(row => row.line)
   }
 
   claim if sheet.rows(file) returns rows and rows.size > 1 and header_of(rows[0]) returns header {
-    lines = bad_lines(header, rows[1..], given_unit else default_unit, grid)
+    lines = bad_lines(header, rows[1..], unit, grid)
     if fails refusal { reports_lines(refusal, lines) and lines.size > 0 } else { lines.size == 0 }
   }
 
   rows = sheet.rows(file)
   header = header_of(rows.first() else fail Refusal.no_points)
   if rows.size == 1 { fail Refusal.no_points }
-  points = work_out_rows(header, rows[1..], given_unit else default_unit, grid)
-
-  var warnings = header_warnings(header, given_unit)
-  if points.find_where(point => point.answer.is_far_side) is some(at) {
-    warnings.push(:far_side(rows[at + 1].line))
-  }
-
-  Job { points, warnings }
-}
-
-fn header_warnings(header: Header, given_unit: Unit?) -> List<Warning> {
-  var warnings = List<Warning>()
-  if header.errors != :sigmas { return warnings }
-  if not header.titles.has("correlation") and not header.ignored_titles.is_empty() {
-    warnings.push(:no_correlation(header.ignored_titles))
-  }
-
-  if given_unit is some(unit) and unit != :metres { warnings.push(:unit_ignored) }
-  warnings
+  points = work_out_rows(header, rows[1..], unit, grid)
+  Job { header, points, lines: rows[1..].map(row => row.line) }
 }
 
 fn header_of(row: Row) -> Header {

@@ -58,6 +58,8 @@ fn Options.grid(self) -> Projection {
   }
 }
 
+fn Options.covariance_unit(self) -> Unit { @unit else default_unit }
+
 fn Options.style(self) -> Style {
   claim (result == :plan) == @plan
 
@@ -82,8 +84,7 @@ fn work_out(options: Options) -> Answer {
     options.longitude,
     options.covariance,
   ) else panic("without --points, there's a fix and a covariance")
-  uncertainty =
-    Covariance(Matrix { lat_lat, lat_lon, lon_lat, lon_lon }, options.unit else default_unit)
+  uncertainty = Covariance(Matrix { lat_lat, lat_lon, lon_lat, lon_lon }, options.covariance_unit())
   Answer(options.grid(), Fix { latitude, longitude }, uncertainty)
 }
 
@@ -172,7 +173,7 @@ claim before Job.new(file, unit, grid) {
   last io.Reader.read_all returned contents
     and contents == file
     and every cli.read<Options>(_, _, _, _, _) returned options {
-      unit == options.unit and identical(grid, options.grid())
+      unit == (options.unit else default_unit) and identical(grid, options.grid())
     }
 }
 
@@ -180,8 +181,12 @@ claim before Job.new(file, unit, grid) {
 claim before io.write_stdout(_) {
   is_single_fix()
     or (last Job.new returned worked_out
-      and warn.calls.size == worked_out.warnings.size
-      and every due in worked_out.warnings {
+      and last warning.due_for_job returned warnings
+      and every cli.read<Options>(_, _, _, _, _) returned options {
+        warning.are_due_for_job(warnings, worked_out, options.unit)
+      }
+      and warn.calls.size == warnings.size
+      and every due in warnings {
         any warn(given) returned _ { given == due }
       })
 }
@@ -260,26 +265,21 @@ fn main() -> u8 {
     return cli.report(e)
   }
 
-  (printed, copied) = if options.points is some(file) {
+  (warnings, printed, copied) = if options.points is some(file) {
     contents = io.reader_or_stdin(file.path()).read_all() catch e {
       return stop(exit_refused, "the file can't be read: {e}")
     }
 
-    Job { points, warnings } = Job(contents, options.unit, options.grid()) catch refusal {
+    worked_out = Job(contents, options.covariance_unit(), options.grid()) catch refusal {
       for message in refusal.messages() { complain(message) }
       return exit_refused
     }
 
-    for at, doubt in warnings {
-      invariant warn.calls.size == at
-      invariant every due in warnings[..at] {
-        any warn(given) returned _ { given == due }
-      }
-
-      warn(doubt)
-    }
-
-    (job_report.printed(points, options.style()), job_report.copied(points, options.style()))
+    (
+      warning.due_for_job(worked_out, options.unit),
+      job_report.printed(worked_out.points, options.style()),
+      job_report.copied(worked_out.points, options.style()),
+    )
   } else {
     answer = work_out(options) catch e {
       return stop(exit_refused, match e {
@@ -288,9 +288,17 @@ fn main() -> u8 {
       })
     }
 
-    if answer.is_far_side { warn(:far_side(none)) }
     fix_report = Report(answer, options.style())
-    (fix_report.text(), fix_report.annotation)
+    (warning.due_for_fix(answer), fix_report.text(), fix_report.annotation)
+  }
+
+  for at, doubt in warnings {
+    invariant warn.calls.size == at
+    invariant every due in warnings[..at] {
+      any warn(given) returned _ { given == due }
+    }
+
+    warn(doubt)
   }
 
   io.write_stdout(printed) catch e { return stop(exit_output_lost, "the output was lost: {e}") }

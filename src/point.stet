@@ -111,7 +111,7 @@ fn matrix_in(header: Header, cells: [Text]) -> Matrix {
 }
 
 fn sigmas_in(header: Header, cells: [Text]) -> Sigmas {
-  is_correlated = header.cell(cells, :correlation) is not none
+  is_correlated = header.has(:correlation)
   Sigmas {
     north: entry_in(header, cells, :sigma_north),
     east: entry_in(header, cells, :sigma_east),
