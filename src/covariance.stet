@@ -14,9 +14,6 @@ pub table Unit | measure: Measure | size: F64 {
   metres       | :length          | 1.0
 }
 
-// A covariance's unit when --unit is left out.
-pub const default_unit = Unit.degrees
-
 // The entries as the surveyor gave them, in the square of a Unit.
 pub data Matrix { lat_lat: Entry, lat_lon: Entry, lon_lat: Entry, lon_lon: Entry }
 

@@ -2,90 +2,31 @@ import cli
 import io
 import user
 import ./answer { Answer, NoAnswer, is_off_the_grid }
-import ./covariance { Covariance, Invalid, Matrix, Unit, default_unit }
+import ./covariance { Covariance, Invalid, Matrix, Unit }
 import ./ellipse { propagate }
-import ./entry { Entry }
 import ./job { Job }
 import ./job_report
+import ./options { Options }
 import ./projection { Fix, Latitude, Longitude, Projection, Scale }
 import ./report { Report, Style }
 import ./warning { Warning }
-
-// Gives the error ellipse of a fix, or of each point in a file, on a transverse Mercator grid of
-// WGS 84, and copies it. A file's columns are name, latitude, longitude, and either lat_lat,
-// lat_lon, lon_lat and lon_lon, or sigma_north, sigma_east (in metres) and perhaps correlation.
-data Options {
-  latitude: Latitude?,                        // of the fix, in degrees north
-  longitude: Longitude?,                      // of the fix, in degrees east
-  covariance: (Entry, Entry, Entry, Entry)?,  // row by row, with latitude or north first
-  points: cli.FileOrDash?,                    // a CSV file, in place of the fix and its covariance
-  unit: Unit?,                                // squared, for a covariance; degrees by default
-  central_meridian: Longitude,                // in degrees east
-  scale: Scale,                               // on the central meridian, such as 0.9996
-  false_easting: F64 = 0.0,                   // in metres
-  false_northing: F64 = 0.0,                  // in metres
-  plan: Bool,                                 // ellipses at 95%, in whole millimetres and degrees
-  no_copy: Bool,                              // leave the clipboard alone
-}
-  where points is none or (latitude is none and longitude is none and covariance is none),
-    "--points can't be given with a fix or with --covariance",
-    points is not none or covariance is not none, "--covariance is needed",
-    points is not none or (latitude is not none and longitude is not none),
-    "too few arguments for LATITUDE LONGITUDE: expected 2"
-
-Options is cli.Cli {
-  latitude as "LATITUDE",
-  longitude as "LONGITUDE",
-  covariance as "--covariance LAT_LAT LAT_LON LON_LAT LON_LON",
-  points as "--points FILE",
-  unit as "--unit",
-  central_meridian as "--central-meridian DEGREES",
-  scale as "--scale FACTOR",
-  false_easting as "--false-easting METRES",
-  false_northing as "--false-northing METRES"
-}
 
 const exit_refused: u8 = 1
 const exit_output_lost: u8 = 3
 const exit_not_copied: u8 = 4
 
-fn Options.grid(self) -> Projection {
-  Projection {
-    central_meridian: @central_meridian,
-    scale: @scale,
-    false_easting: @false_easting,
-    false_northing: @false_northing,
-  }
-}
-
-fn Options.covariance_unit(self) -> Unit { @unit else default_unit }
-
-fn Options.style(self) -> Style {
-  claim (result == :plan) == @plan
-
-  if @plan { :plan } else { :one_sigma }
-}
-
-// The matrix that the user typed. The claims read it apart from `work_out`, to catch a slip there.
-spec fn Options.typed_matrix(self) -> Matrix? {
-  entries = try @covariance
+// The matrix that the user typed. The claims read it apart from `Options.input`, to catch a slip
+// there.
+spec fn typed_matrix(options: Options) -> Matrix? {
+  entries = try options.covariance
   Matrix { lat_lat: entries.0, lat_lon: entries.1, lon_lat: entries.2, lon_lon: entries.3 }
 }
 
-fn work_out(options: Options) -> Answer {
-  require options.points is none
-  claim if options.typed_matrix() is some(matrix) and matrix.must_be_refused() { fails Invalid }
-  claim if options.typed_matrix() is some(matrix) and matrix.is_ordinary() {
-    succeeds or is_off_the_grid()
-  }
+fn work_out_fix(fix: Fix, matrix: Matrix, options: Options) -> Answer {
+  claim if matrix.must_be_refused() { fails Invalid }
+  claim if matrix.is_ordinary() { succeeds or is_off_the_grid() }
 
-  (some(latitude), some(longitude), some((lat_lat, lat_lon, lon_lat, lon_lon))) = (
-    options.latitude,
-    options.longitude,
-    options.covariance,
-  ) else panic("without --points, there's a fix and a covariance")
-  uncertainty = Covariance(Matrix { lat_lat, lat_lon, lon_lat, lon_lon }, options.covariance_unit())
-  Answer(options.grid(), Fix { latitude, longitude }, uncertainty)
+  Answer(options.grid(), fix, Covariance(matrix, options.covariance_unit()))
 }
 
 fn complain(message: LogLine) { Log.line("error-ellipse: {message}") }
@@ -124,7 +65,7 @@ claim before io.write_stdout(printed) {
 // That ellipse is flat if the user's covariance is singular, and not if it's short of that.
 claim before io.write_stdout(_) {
   every cli.read<Options>(_, _, _, _, _) returned options {
-    if options.typed_matrix() is some(matrix) {
+    if typed_matrix(options) is some(matrix) {
       last propagate returned ellipse
         and if matrix.is_flat() {
           ellipse.flatness == :flat
@@ -173,7 +114,7 @@ claim before Job.new(file, unit, grid) {
   last io.Reader.read_all returned contents
     and contents == file
     and every cli.read<Options>(_, _, _, _, _) returned options {
-      unit == (options.unit else default_unit) and identical(grid, options.grid())
+      unit == options.covariance_unit() and identical(grid, options.grid())
     }
 }
 
@@ -215,7 +156,7 @@ fn main() -> u8 {
 
   // What can't be a covariance is refused, with nothing printed and nothing copied.
   claim every cli.read<Options>(_, _, _, _, _) returned options {
-    if options.typed_matrix() is some(matrix) and matrix.must_be_refused() {
+    if typed_matrix(options) is some(matrix) and matrix.must_be_refused() {
       result == 1 and io.write_stdout never called and user.any_copy never called
     }
   }
@@ -229,7 +170,7 @@ fn main() -> u8 {
   claim after warn(_) returned _ { io.write_stdout called }
   claim if result == 1 or result == 2 { warn never called }
 
-  claim before io.write_stdout(_) { not is_single_fix() or work_out returned _ }
+  claim before io.write_stdout(_) { not is_single_fix() or work_out_fix returned _ }
 
   // A file with a bad row is refused, and any other gets its table.
   claim after cli.read<Options>(_, _, _, _, _) returned options {
@@ -242,7 +183,7 @@ fn main() -> u8 {
 
   // A valid covariance gets its ellipse, flat or not.
   claim after cli.read<Options>(_, _, _, _, _) returned options {
-    if options.typed_matrix() is some(matrix) and matrix.is_ordinary() {
+    if typed_matrix(options) is some(matrix) and matrix.is_ordinary() {
       is_off_the_grid() or io.write_stdout called
     }
   }
@@ -265,31 +206,34 @@ fn main() -> u8 {
     return cli.report(e)
   }
 
-  (warnings, printed, copied) = if options.points is some(file) {
-    contents = io.reader_or_stdin(file.path()).read_all() catch e {
-      return stop(exit_refused, "the file can't be read: {e}")
-    }
+  (warnings, printed, copied) = match options.input() {
+    :points_file(file) => {
+      contents = io.reader_or_stdin(file.path()).read_all() catch e {
+        return stop(exit_refused, "the file can't be read: {e}")
+      }
 
-    worked_out = Job(contents, options.covariance_unit(), options.grid()) catch refusal {
-      for message in refusal.messages() { complain(message) }
-      return exit_refused
-    }
+      worked_out = Job(contents, options.covariance_unit(), options.grid()) catch refusal {
+        for message in refusal.messages() { complain(message) }
+        return exit_refused
+      }
 
-    (
-      warning.due_for_job(worked_out, options.unit),
-      job_report.printed(worked_out.points, options.style()),
-      job_report.copied(worked_out.points, options.style()),
-    )
-  } else {
-    answer = work_out(options) catch e {
-      return stop(exit_refused, match e {
-        Invalid(reason) => reason.message
-        NoAnswer(reason) => reason.message
-      })
+      (
+        warning.due_for_job(worked_out, options.unit),
+        job_report.printed(worked_out.points, options.style()),
+        job_report.copied(worked_out.points, options.style()),
+      )
     }
+    :single_fix(fix, matrix) => {
+      answer = work_out_fix(fix, matrix, options) catch e {
+        return stop(exit_refused, match e {
+          Invalid(reason) => reason.message
+          NoAnswer(reason) => reason.message
+        })
+      }
 
-    fix_report = Report(answer, options.style())
-    (warning.due_for_fix(answer), fix_report.text(), fix_report.annotation)
+      fix_report = Report(answer, options.style())
+      (warning.due_for_fix(answer), fix_report.text(), fix_report.annotation)
+    }
   }
 
   for at, doubt in warnings {
