@@ -120,7 +120,7 @@ fn ellipse_cells(ellipse: Ellipse, style: Style) -> (Text, Text, Text) {
   (one_sigma, plan) = (ellipse.one_sigma, ellipse.plan)
   match style {
     :one_sigma => ("{one_sigma.semi_major}", "{one_sigma.semi_minor}", "{one_sigma.orientation}")
-    :plan => ("{plan.semi_major}", "{plan.semi_minor}", "{plan.orientation}")
+    :plan => ("{plan.semi_major}", "{plan.semi_minor}", "{plan.orientation.units}")
   }
 }
 

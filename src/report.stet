@@ -166,10 +166,10 @@ pub fn annotation(ellipse: Ellipse, style: Style) -> Text {
       proof plan_annotation_words(
         signed_decimal(plan.semi_major),
         signed_decimal(plan.semi_minor),
-        fixed_point_text(plan.orientation.units, 0),
+        signed_decimal(plan.orientation.units),
       )
       "semi-major {plan.semi_major} mm, semi-minor {plan.semi_minor} mm, "
-        + "orientation {plan.orientation} deg (95%)"
+        + "orientation {plan.orientation.units} deg (95%)"
     }
   }
 }
