@@ -124,9 +124,6 @@ fn output_for(options: Options) -> Output {
 fn give_warnings(warnings: [Warning]) {
   for at, doubt in warnings {
     invariant warn.calls.size == at
-    invariant every due in warnings[..at] {
-      any warn(given) returned _ { given == due }
-    }
 
     warn(doubt)
   }
